@@ -1,0 +1,46 @@
+test "a plain image is read in rows from the top" {
+  image = decode("P3 # from a scanner\n2 2\n4\n4 0 0  0 4 0\n0 0 4  1 2 3\n")
+  expect (image.width, image.height) == (2, 2)
+  expect image.color_at(0, 0) == rgb(1, 0, 0)
+  expect image.color_at(1, 0) == rgb(0, 1, 0)
+  expect image.color_at(0, 1) == rgb(0, 0, 1)
+  expect image.color_at(1, 1) == rgb(0.25, 0.5, 0.75)
+}
+
+test "raw samples may look like blanks or comments" {
+  expect decode("P6\n2 1\n255\n\n #\t\r#").samples == [10, 32, 35, 9, 13, 35]
+  expect decode("P6#a\n1#b\r1 255#c\n ab").samples == [32, 97, 98]
+}
+
+test "raw, plain and 16-bit files give the same samples" (pixels: List<[u16; 3]>, is_wide: Bool) {
+  max_value: u16 = if is_wide { 65535 } else { 255 }
+  samples = (pixels + [[1, 2, 3]]).flat_map(pixel => pixel.map(sample => sample & max_value))
+  header = "{samples.size / 3} 1\n{max_value}\n"
+
+  var raw = copy "P6\n{header}".bytes, plain = "P3\n{header}"
+  for sample in samples {
+    if is_wide { raw.put_be16(sample) } else { raw.push(u8(sample)) }
+    plain.add("{sample} ")
+  }
+
+  expect decode(raw).samples == samples
+  expect decode(plain).samples == samples
+}
+
+test "a damaged image is refused" {
+  expect decode("") fails :not_ppm
+  expect decode("P5 1 1 255 a") fails :not_ppm
+  expect decode("P3 0 1 255") fails :bad_size
+  expect decode("P3 1 -1 255 0 0 0") fails :bad_size
+  expect decode("P3 1 1 0 0 0 0") fails :bad_max_value
+  expect decode("P3 1 1 65536 0 0 0") fails :bad_max_value
+  expect decode("P3 1 1 7 0 8 0") fails :bad_sample
+  expect decode("P3 1 1 7 0 x 0") fails :bad_sample
+  expect decode("P6 1 1 97 abc") fails :bad_sample
+  expect decode("P3 1 1") fails :cut_short
+  expect decode("P3 1 1 7 0 0") fails :cut_short
+  expect decode("P6 1 1 255 ab") fails :cut_short
+  expect decode("P6 1 1 256 abc") fails :cut_short
+  expect decode("P6 2147483647 2147483647 255 abc") fails :cut_short
+  expect decode("P3 1 1 7 0 0 0 0") fails :extra_data
+}
