@@ -1,0 +1,46 @@
+// Reads a press's dot-gain curve. Each line has a patch's percent coverage on the plate and then on
+// paper, as in "50 68" or "50%, 68%". A # starts a comment.
+import ./coverage { Coverage, solid }
+import ./dot_gain { Curve, Measurement }
+
+pub type Problem = bad_line(Int) | no_measurements | no_curve(dot_gain.Problem)
+
+const one_percent = solid / 100
+
+pub fn parse(text: Str) -> Curve {
+  var measurements = List<Measurement>()
+  for index, line in text.trim_prefix("\u{feff}").lines() {
+    (content, _) = line.cut('#')
+    if content.is_blank() { continue }
+    measurements.push(parse_measurement(content) else fail Problem.bad_line(index + 1))
+  }
+
+  // A file of fractions from 0 to 1 would otherwise pass for a press with almost no gain.
+  if measurements.all(each => each.plate <= one_percent) { fail Problem.no_measurements }
+
+  Curve.through(measurements) catch problem { fail Problem.no_curve(problem) }
+}
+
+fn parse_measurement(line: Str) -> Measurement? {
+  fields = if line.has(',') { line.split(',').list() } else { line.words().list() }
+  [plate, paper] = fields else return none
+  Measurement { plate: try parse_percent(plate), paper: try parse_percent(paper) }
+}
+
+fn parse_percent(field: Str) -> Coverage? {
+  percent = try field.trim().trim_suffix("%").to_float()
+  if not (0.0 <= percent <= 100.0) { return none }
+  Coverage.of(try (percent * F64(one_percent)).round().to_int())
+}
+
+pub fn Problem.message(self) -> Text {
+  match self {
+    :bad_line(number) => "line {number}: expected two percentages from 0 to 100, as in 50 68"
+    :no_measurements => "it has no measurement above 1%: write percentages, as in 50 68"
+    :no_curve(:measured_twice(plate)) => "{percent_text(plate)} has two different measurements"
+    :no_curve(:falls(plate)) => "{percent_text(plate)} prints lighter than a smaller dot does"
+    :no_curve(:moves_an_end(plate)) => "{percent_text(plate)} has to print as {percent_text(plate)}"
+  }
+}
+
+fn percent_text(share: Coverage) -> Text { "{F64(share) / F64(one_percent)}%" }

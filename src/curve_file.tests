@@ -1,0 +1,26 @@
+fn refusal(text: Str) -> Text? {
+  _ = parse(text) catch problem { return problem.message() }
+  none
+}
+
+test "a file may have comments, commas, percent signs and Windows line ends" {
+  curve = parse("\u{feff}# plate, paper\r\n\r\n25\t38.257  # quarter tone\r\n50%, 68%\r\n100 100")
+  expect [2500, 5000, 7500].map(plate => curve.printed(plate)) == [3826, 6800, 8400]
+}
+
+test "a line that isn't two percentages is refused by its number" {
+  line = each("50", "50 60 70", "50 x", "-1 5", "50 100.001", "50 nan", "12,5 20,5", "50,")
+  expect refusal("# press\n10 20\n{line}\n")
+    == "line 3: expected two percentages from 0 to 100, as in 50 68"
+}
+
+test "an empty file and a file of fractions are refused" {
+  expect refusal(each("", "# to do", "0 0\n0.5 0.68\n1 1"))
+    == "it has no measurement above 1%: write percentages, as in 50 68"
+}
+
+test "a measurement that no curve fits is named" {
+  expect refusal("40 60\n52.5 59") == "52.5% prints lighter than a smaller dot does"
+  expect refusal("50 60\n50 61") == "50% has two different measurements"
+  expect refusal("100 97") == "100% has to print as 100%"
+}
