@@ -1,0 +1,98 @@
+// A rotated grid of square cells, laid over the image. Positions on the page are in source pixels,
+// from the top left corner.
+import vectors { vec2 }
+import extra/space
+import ./ppm { Side }
+
+pub type Point = vectors.Vec2<F64>
+
+// Counterclockwise, as the page is seen.
+pub type Degrees = F64 where it.is_finite()
+
+// The length of a cell's side. The range keeps the number of cells across any image within an Int.
+pub type Pitch = F64 where 1e-8 <= it <= 1e8
+
+// x and y are the source pixel that the cell samples.
+pub data Cell { center: Point, x: Int, y: Int }
+
+pub type Screen {
+  pub readonly width: Side,
+  pub readonly height: Side,
+  pub readonly pitch: Pitch,
+  origin: Point,  // The center of the cell in column 0 and row 0.
+  turn: Point,    // The direction in which a row runs.
+}
+
+pub fn Screen.new(width: Side, height: Side, pitch: Pitch, angle: Degrees) -> Screen {
+  // A quarter turn leaves a square grid as it was. With the angle within 45 degrees of level,
+  // columns always run down the page, which `cells_between` relies on.
+  tilt = (angle.floor_mod(90.0) + 45.0).floor_mod(90.0) - 45.0
+
+  // One cell is centered on the middle pixel, so even the smallest image has a cell.
+  origin = vec2(F64(width / 2) + 0.5, F64(height / 2) + 0.5)
+
+  // The page's y axis points down, which reverses angles.
+  Screen { width, height, pitch, origin, turn: space.direction_from_degrees(-tilt) }
+}
+
+fn Screen.to_page(self, column: Int, row: Int) -> Point {
+  @origin + vec2(F64(column), F64(row)).rotate(@turn) * @pitch
+}
+
+// The reverse of `to_page`: x is the column and y is the row.
+fn Screen.to_grid(self, point: Point) -> Point {
+  (point - @origin).rotate(vec2(@turn.x, -@turn.y)) / @pitch
+}
+
+// A pixel includes its top and left edges and not the others, so no point is in two.
+pub spec fn is_in_pixel(point: Point, x: Int, y: Int) -> Bool {
+  F64(x) <= point.x < F64(x) + 1.0 and F64(y) <= point.y < F64(y) + 1.0
+}
+
+pub spec fn Screen.samples_its_own_pixel(self, cell: Cell) -> Bool {
+  0 <= cell.x < @width and 0 <= cell.y < @height and is_in_pixel(cell.center, cell.x, cell.y)
+}
+
+// A cell belongs to the screen only if its center is on the image.
+fn Screen.cell_at(self, center: Point) -> Cell? {
+  claim (result is not none) == (0.0 <= center.x < F64(@width) and 0.0 <= center.y < F64(@height))
+  claim if result is some(cell) { cell.center == center and @samples_its_own_pixel(cell) }
+
+  if not (0.0 <= center.x < F64(@width) and 0.0 <= center.y < F64(@height)) { return none }
+  Cell { center, x: try center.x.to_int(), y: try center.y.to_int() }
+}
+
+// Returns the cells whose centers are at or below `top` and above `bottom`. It's meant for strips
+// that are a few dozen cells tall, so that a whole plate never has to be in memory.
+pub fn Screen.cells_between(self, top: F64, bottom: F64) -> List<Cell> {
+  claim every cell in result {
+    @samples_its_own_pixel(cell) and top <= cell.center.y < bottom
+  }
+
+  corners = [vec2(0.0, top), vec2(0.0, bottom), vec2(F64(@width), top), vec2(F64(@width), bottom)]
+  var leftmost = F64.infinity(), rightmost = -F64.infinity()
+  for corner in corners {
+    leftmost = min(leftmost, @to_grid(corner).x)
+    rightmost = max(rightmost, @to_grid(corner).x)
+  }
+
+  var cells = List<Cell>()
+  for column in round_down(leftmost)..=round_up(rightmost) {
+    column_y = @to_page(column, 0).y
+    row_height = @turn.x * @pitch
+    for row in round_down((top - column_y) / row_height)..=round_up(
+      (bottom - column_y) / row_height
+    ) {
+      center = @to_page(column, row)
+      if top <= center.y < bottom and @cell_at(center) is some(cell) { cells.push(cell) }
+    }
+  }
+
+  cells
+}
+
+fn round_down(position: F64) -> Int {
+  position.floor().to_int() else panic("a strip is near the page")
+}
+
+fn round_up(position: F64) -> Int { -round_down(-position) }
