@@ -1,0 +1,18 @@
+// Jobs for other modules' tests.
+import ./dot_gain { Curve, Measurement }
+import ./plate { Job }
+import ./ppm
+
+// The press prints a 50% dot as 70%.
+pub fn gaining_press() -> Curve { Curve.through([Measurement { plate: 5000, paper: 7000 }]) }
+
+// Each cell is one pixel, all gray goes to black, and the press has no gain.
+pub fn job_of(image: Str) -> Job {
+  Job {
+    image: ppm.decode(image),
+    dpi: 10,
+    ruling: 10,
+    gray_replacement: 1,
+    curve: Curve.through([]),
+  }
+}
