@@ -14,6 +14,10 @@ pub type Curve { on_paper: List<Coverage> }  // Indexed by the coverage on the p
   claim @on_paper[0] == 0 and @on_paper[solid] == solid
   claim @on_paper.is_sorted()
 
+pub fn Curve.without_gain() -> Curve {
+  Curve { on_paper: List.filled_by(solid + 1, plate => plate) }
+}
+
 // Joins the measurements, in any order, by straight lines from bare paper to a solid.
 pub fn Curve.through(measurements: [Measurement]) -> Curve {
   var on_paper: List<Coverage> = [0]

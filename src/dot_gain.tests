@@ -7,6 +7,7 @@ fn curve_of(percents: [(Int, Int)]) -> Curve {
 
 test "a press with no gain needs no compensation" (wanted: Coverage) {
   expect curve_of([]).compensate(F32(wanted) / 10_000) == wanted
+  expect Curve.without_gain().compensate(F32(wanted) / 10_000) == wanted
 }
 
 test "the curve is straight between measurements, which may come in any order" {

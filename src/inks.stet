@@ -3,7 +3,7 @@ import shading { Rgb, gray, white }
 
 pub type Ink = cyan | magenta | yellow | black
 
-pub type Fraction = F32 where 0.0 <= it <= 1.0
+pub type Fraction = F32 where 0.0 <= it <= 1.0, "has to be from 0 to 1"
 
 // A pixel's color as the image stores it, with no gamma removed.
 pub type Color = Rgb where 0.0 <= it.r <= 1.0 and 0.0 <= it.g <= 1.0 and 0.0 <= it.b <= 1.0

@@ -13,6 +13,6 @@ pub fn job_of(image: Str) -> Job {
     dpi: 10,
     ruling: 10,
     gray_replacement: 1,
-    curve: Curve.through([]),
+    curve: Curve.without_gain(),
   }
 }
