@@ -7,10 +7,12 @@ import ./dot_gain { Curve }
 import ./inks { Fraction, Ink }
 import ./plate { Job, PerInch, Plate }
 import ./ppm { Image }
+import ./preview { Canvas }
 import ./screen { Degrees }
 import ./svg
 
-// Separates a PPM image into cyan, magenta, yellow and black halftone plates.
+// Separates a PPM image into cyan, magenta, yellow and black halftone plates. It saves
+// cyan.svg, magenta.svg, yellow.svg, black.svg and preview.ppm.
 data Options {
   image: cli.File,                 // a PPM image, P3 or P6
   out: cli.File,                   // the folder to save in
@@ -61,11 +63,13 @@ fn read_curve(file: cli.File) -> Curve {
   }
 }
 
-fn save(folder: Path, plates: [Plate]) {
+fn save(folder: Path, plates: [Plate], canvas: Canvas) {
   io.make_folders(folder)
   for plate in plates {
     io.save_with("{folder}/{plate.ink.name}.svg", add => svg.write(plate, add))
   }
+
+  io.save_with("{folder}/preview.ppm", add => preview.write(canvas, plates, add))
 }
 
 fn run(options: Options) {
@@ -77,8 +81,10 @@ fn run(options: Options) {
     curve: if options.dot_gain is some(file) { read_curve(file) } else { Curve.without_gain() },
   }
 
+  canvas = Canvas.for_job(job)
+    else fail Failure.bad_input("at this --dpi and --ruling, the preview is too large for a PPM")
   plates = Ink.all.map(ink => Plate.new(job, ink, options.angle(ink)))
-  save(options.out.path(), plates) catch e { fail Failure.not_saved(e.unquoted()) }
+  save(options.out.path(), plates, canvas) catch e { fail Failure.not_saved(e.unquoted()) }
 }
 
 fn report(exit_code: u8, message: Str) -> u8 {

@@ -1,5 +1,5 @@
 // These tests run the real main on a simulated machine.
-import server/scenarios { CommandResult, read_file, run_command, write_file }
+import server/scenarios { CommandResult, read_file, read_file_bytes, run_command, write_file }
 
 // Runs a test's commands on a machine that has a one-pixel brown image and a press's curve.
 fn with_tool(scene: fn()) {
@@ -45,6 +45,14 @@ test "each plate has its own angle" with scenarios {
   })
 }
 
+test "the preview is saved beside the plates" with scenarios {
+  with_tool(() => {
+    write_file("red.ppm", "P3 1 1 1  1 0 0")
+    expect run_command("red.ppm -o out") == CommandResult {}
+    expect read_file_bytes("out/preview.ppm") == concat(["P6\n1 1\n255\n", [236, 0, 0]])
+  })
+}
+
 fn refusal(message: Str) -> CommandResult {
   CommandResult { exit_code: 2, stderr: "halftone: {message}\n" }
 }
@@ -57,6 +65,9 @@ test "bad input is refused, and nothing is saved" with scenarios {
       == refusal("press.txt: it isn't a PPM image, which starts with P3 or P6")
     expect run_command("in.ppm -o out --dot-gain falls.txt")
       == refusal("falls.txt: 50% prints lighter than a smaller dot does")
+    write_file("wide.ppm", "P3 40 1 1 " + "0 ".repeat(120))
+    expect run_command("wide.ppm -o out --dpi 0.01 --ruling 100000")
+      == refusal("at this --dpi and --ruling, the preview is too large for a PPM")
     expect read_file("out/cyan.svg") is none
   })
 }

@@ -1,5 +1,5 @@
-// Reads PPM images, both plain (P3) and raw (P6).
-import shading { rgb }
+// Reads PPM images, both plain (P3) and raw (P6), and writes raw ones.
+import shading { Rgb, rgb }
 import ./inks { Color }
 
 // A width or a height, in pixels.
@@ -59,6 +59,14 @@ pub fn decode(bytes: [u8]) -> Image {
   if not reader.word().is_empty() { fail Problem.extra_data }
 
   Image { width, height, max_value, samples }
+}
+
+pub fn raw_header(width: Side, height: Side) -> Text { "P6\n{width} {height}\n255\n" }
+
+pub fn put_raw_pixel(edit bytes: List<u8>, color: Rgb) {
+  for channel in [color.r, color.g, color.b] {
+    bytes.push(u8((channel * 255).round().to_int_clamped(0, 255)))
+  }
 }
 
 const blanks = ascii_set(" \t\r\n\u{b}\u{c}")
