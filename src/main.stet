@@ -1,15 +1,15 @@
-// The command line, and all that's read from files or written to them.
+// Reads the command line and the input files, and reports what went wrong.
 import cli
 import io
 import system
 import ./curve_file
 import ./dot_gain { Curve }
 import ./inks { Fraction, Ink }
+import ./output
 import ./plate { Job, PerInch, Plate }
 import ./ppm { Image }
 import ./preview { Canvas }
 import ./screen { Degrees }
-import ./svg
 
 // Separates a PPM image into cyan, magenta, yellow and black halftone plates. It saves
 // cyan.svg, magenta.svg, yellow.svg, black.svg and preview.ppm.
@@ -63,13 +63,14 @@ fn read_curve(file: cli.File) -> Curve {
   }
 }
 
-fn save(folder: Path, plates: [Plate], canvas: Canvas) {
-  io.make_folders(folder)
-  for plate in plates {
-    io.save_with("{folder}/{plate.ink.name}.svg", add => svg.write(plate, add))
+fn refuse_to_replace(input: cli.File, folder: Path) {
+  is_output = output.would_replace(folder, input.path()) catch e {
+    fail Failure.not_saved(e.unquoted())
   }
 
-  io.save_with("{folder}/preview.ppm", add => preview.write(canvas, plates, add))
+  if is_output {
+    fail Failure.bad_input("{input.text()}: saving in --out would replace it")
+  }
 }
 
 fn run(options: Options) {
@@ -84,7 +85,11 @@ fn run(options: Options) {
   canvas = Canvas.for_job(job)
     else fail Failure.bad_input("at this --dpi and --ruling, the preview is too large for a PPM")
   plates = Ink.all.map(ink => Plate.new(job, ink, options.angle(ink)))
-  save(options.out.path(), plates, canvas) catch e { fail Failure.not_saved(e.unquoted()) }
+
+  folder = options.out.path()
+  refuse_to_replace(options.image, folder)
+  if options.dot_gain is some(file) { refuse_to_replace(file, folder) }
+  output.save(folder, plates, canvas) catch e { fail Failure.not_saved(e.unquoted()) }
 }
 
 fn report(exit_code: u8, message: Str) -> u8 {

@@ -1,5 +1,7 @@
 // These tests run the real main on a simulated machine.
-import server/scenarios { CommandResult, read_file, read_file_bytes, run_command, write_file }
+import server/scenarios {
+  CommandResult, check_concurrent, read_file, read_file_bytes, run_command, write_file,
+}
 
 // Runs a test's commands on a machine that has a one-pixel brown image and a press's curve.
 fn with_tool(scene: fn()) {
@@ -83,4 +85,48 @@ test "a number that's out of range is refused by its option's name" with scenari
 
 test "a folder that can't be made ends the run with 1" with scenarios {
   with_tool(() => { expect run_command("in.ppm -o press.txt").exit_code == 1 })
+}
+
+test "an input is never replaced" with scenarios {
+  with_tool(() => {
+    expect run_command("in.ppm -o out") == CommandResult {}
+    write_file("out/black.svg", "50 70")
+    expect run_command("out/preview.ppm -o out")
+      == refusal("out/preview.ppm: saving in --out would replace it")
+    expect run_command("in.ppm -o out --dot-gain out/black.svg")
+      == refusal("out/black.svg: saving in --out would replace it")
+    expect read_file("out/black.svg") == "50 70"
+  })
+}
+
+// These two jobs differ in every file.
+const first_job = "in.ppm -o out"
+const second_job = "in.ppm -o out --ruling 60 --gray-replacement 0"
+
+test "two jobs at once in one folder act as if one ran after the other" with scenarios {
+  with_tool(() => check_concurrent(first_job, second_job))
+}
+
+fn saved_files() -> List<List<u8>?> {
+  names = ["cyan.svg", "magenta.svg", "yellow.svg", "black.svg", "preview.ppm"]
+  names.map(name => read_file_bytes("out/{name}"))
+}
+
+fn is_part_of(files: [List<u8>?], job: [List<u8>?]) -> Bool {
+  every i, file in files { file is none or file == job[i] }
+}
+
+test "whatever fails, the folder has whole files from just one job" with scenarios {
+  with_tool(() => {
+    expect run_command(second_job) == CommandResult {}
+    second = saved_files()
+    expect run_command(first_job) == CommandResult {}
+    first = saved_files()
+    expect every i, file in first { file is not none and file != second[i] }
+
+    outcome = simulate(() => run_command(second_job))
+    left = saved_files()
+    expect is_part_of(left, first) or is_part_of(left, second)
+    if outcome.exit_code == 0 { expect left == second }
+  })
 }
