@@ -20,8 +20,17 @@ pub fn Curve.without_gain() -> Curve {
 
 // Joins the measurements, in any order, by straight lines from bare paper to a solid.
 pub fn Curve.through(measurements: [Measurement]) -> Curve {
+  claim if succeeds {
+    every each in measurements { result.printed(each.plate) == each.paper }
+  }
+
   var on_paper: List<Coverage> = [0]
-  for next in measurements.sorted_by(each => each.plate) {
+  sorted = measurements.sorted_by(each => each.plate)
+  for at, next in sorted {
+    invariant every each in sorted[..at] {
+      each.plate < on_paper.size and on_paper[each.plate] == each.paper
+    }
+
     is_end = next.plate == 0 or next.plate == solid
     if is_end and next.paper != next.plate { fail Problem.moves_an_end(next.plate) }
 
