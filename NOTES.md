@@ -20,3 +20,21 @@
 5. Bare paper stays bare and a solid stays solid, whatever the press's dot gain.
 6. A screen has no holes and no doubled dots, at any angle.
 7. The output folder never holds plates from two different jobs.
+
+## Other rules that a user would notice
+
+- Inks are worked out from the image's values as they're stored, with no gamma or color profile.
+- All four screens have a cell centered on the image's middle pixel. Any angles are accepted, even
+  equal ones.
+- `--dpi` and `--ruling` are from 0.01 to 100,000, which keeps the grid's arithmetic in range. A cell
+  may be smaller than a pixel.
+- One curve serves all four inks. Its measurements may come in any order, are rounded to 0.01%, and
+  are joined by straight lines from 0% to 100%.
+- A curve is refused if it falls, has two values for one patch, or moves 0% or 100%. So is one with
+  no patch above 1%, which is probably written in fractions. A flat stretch is accepted.
+- An image file holds one image, and anything after it but blanks and comments is refused.
+- The preview is the image's size times the smallest whole number that gives a cell at least six
+  pixels across. It uses the usual screen colors of process inks.
+- A run removes the five files of the folder's last job before it saves its own, so one that fails
+  may leave some missing. Bad input leaves the folder alone. Runs in one folder take turns.
+- A run is refused if one of those five files is its image or its curve.
