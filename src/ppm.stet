@@ -31,6 +31,12 @@ pub fn Image.color_at(self, x: Int, y: Int) -> Color {
 
   claim never panics
 
+  // It's pixel x of row y, with each sample as a share of the maximum value.
+  spec row = @samples[3 * @width * y..3 * @width * (y + 1)]
+  claim result.r == F32(row[3 * x]) / F32(@max_value)
+  claim result.g == F32(row[3 * x + 1]) / F32(@max_value)
+  claim result.b == F32(row[3 * x + 2]) / F32(@max_value)
+
   at = 3 * (y * @width + x)
   full = F32(@max_value)
   rgb(F32(@samples[at]) / full, F32(@samples[at + 1]) / full, F32(@samples[at + 2]) / full)

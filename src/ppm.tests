@@ -10,6 +10,7 @@ test "a plain image is read in rows from the top" {
 test "raw samples may look like blanks or comments" {
   expect decode("P6\n2 1\n255\n\n #\t\r#").samples == [10, 32, 35, 9, 13, 35]
   expect decode("P6#a\n1#b\r1 255#c\n ab").samples == [32, 97, 98]
+  expect decode("P6 1 1 255 ab## the end").samples == [97, 98, 35]
 }
 
 test "raw, plain and 16-bit files give the same samples" (pixels: List<[u16; 3]>, is_wide: Bool) {
@@ -27,15 +28,34 @@ test "raw, plain and 16-bit files give the same samples" (pixels: List<[u16; 3]>
   expect decode(plain).samples == samples
 }
 
+type SmallSide = Int where 1 <= it <= 9
+
+test "each pixel is found where it was written" (width: SmallSide, height: SmallSide) {
+  var raw = copy "P6 {width} {height} 16\n".bytes
+  for y in 0..height {
+    for x in 0..width { raw.extend([u8(x), u8(y), 16]) }
+  }
+
+  image = decode(raw)
+  expect (image.width, image.height) == (width, height)
+  for y in 0..height {
+    for x in 0..width {
+      expect image.color_at(x, y) == rgb(F32(x) / 16, F32(y) / 16, 1)
+    }
+  }
+}
+
 test "a damaged image is refused" {
   expect decode("") fails :not_ppm
   expect decode("P5 1 1 255 a") fails :not_ppm
   expect decode("P3 0 1 255") fails :bad_size
   expect decode("P3 1 -1 255 0 0 0") fails :bad_size
+  expect decode("P3 1 0 255") fails :bad_size
   expect decode("P3 1 1 0 0 0 0") fails :bad_max_value
   expect decode("P3 1 1 65536 0 0 0") fails :bad_max_value
   expect decode("P3 1 1 7 0 8 0") fails :bad_sample
   expect decode("P3 1 1 7 0 x 0") fails :bad_sample
+  expect decode("P3 1 1 65535 0 65536 0") fails :bad_sample
   expect decode("P6 1 1 97 abc") fails :bad_sample
   expect decode("P3 1 1") fails :cut_short
   expect decode("P3 1 1 7 0 0") fails :cut_short
