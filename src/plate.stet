@@ -31,6 +31,8 @@ pub type Plate {
   claim @screen.width == @job.image.width and @screen.height == @job.image.height
 
 pub fn Plate.new(job: Job, ink: Ink, angle: Degrees) -> Plate {
+  proved require screen.cells_stay_distinct(job.image.width, job.image.height, job.pitch())
+
   Plate {
     job,
     ink,

@@ -5,6 +5,7 @@ import ./dot_size
 import ./inks { Ink }
 import ./plate { Job, Plate }
 import ./ppm { Side }
+import ./screen
 
 // With fewer pixels than this across a cell, its dot wouldn't look round.
 const min_pixels_per_cell = 6.0
@@ -20,10 +21,31 @@ pub type Canvas { scale: Side, width: Side, height: Side }
 
 // Returns none if the preview would be too large for a PPM.
 pub fn Canvas.for_job(job: Job) -> Canvas? {
+  claim if result is not none {
+    screen.cells_stay_distinct(job.image.width, job.image.height, job.pitch())
+  }
+
   scale = try Side.of(try (min_pixels_per_cell / job.pitch()).ceil().to_int())
   width = try Side.of(job.image.width * scale)
   height = try Side.of(job.image.height * scale)
+  proof enlarged_side_has_few_cells(job.image.width, job.pitch(), scale)
+  proof enlarged_side_has_few_cells(job.image.height, job.pitch(), scale)
   Canvas { scale, width, height }
+}
+
+proof fn enlarged_side_has_few_cells(side: Side, pitch: screen.Pitch, scale: Side) {
+  require min_pixels_per_cell / pitch <= F64(scale), side * scale <= 0x7fff_ffff
+
+  claim F64(side) <= 1e9 * pitch
+
+  enlarged = Side(side * scale)
+  prove F64(enlarged) <= 2.2e9
+  prove (F64(side) * F64(scale) - F64(enlarged)).abs() <= 1.0
+  prove F64(side) * F64(scale) <= 3e9
+  prove F64(scale) * pitch >= 5.0
+  prove F64(side) * (F64(scale) * pitch) >= 4.9 * F64(side)
+  prove F64(side) * F64(scale) * pitch >= 4.8 * F64(side)
+  prove F64(side) * F64(scale) * pitch <= 3.1e9 * pitch
 }
 
 // The usual screen colors of process inks. Colors are mixed as sRGB values, with no gamma removed,

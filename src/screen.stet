@@ -1,5 +1,7 @@
 // A rotated grid of square cells, laid over the image. Positions on the page are in source pixels,
 // from the top left corner.
+part proofs/screen
+
 import vectors { vec2 }
 import extra/space
 import ./ppm { Side }
@@ -12,6 +14,23 @@ pub type Degrees = F64 where it.is_finite()
 // The length of a cell's side. The range keeps the number of cells across any image within an Int.
 pub type Pitch = F64 where 1e-8 <= it <= 1e8
 
+// A cell's column or row. The range is all that a float can count, and runs far past any page.
+pub type Index = Int where -(1 << 53) <= it <= 1 << 53
+
+// A direction within 45 degrees of level, with a length of 1. The prover can't follow a sine, so
+// this is checked as each screen is made.
+type Turn = Point where is_turn(it.x, it.y)
+
+fn is_turn(cos: F64, sin: F64) -> Bool {
+  0.7 <= cos <= 1.0 and -0.71 <= sin <= 0.71 and (cos * cos + sin * sin - 1.0).abs() <= 1e-14
+}
+
+// Whether there are few enough cells along a side that rounding can't blur one into the next.
+// Every job that's small enough to have a preview is within this.
+pub spec fn cells_stay_distinct(width: Side, height: Side, pitch: Pitch) -> Bool {
+  F64(width) <= 1e9 * pitch and F64(height) <= 1e9 * pitch
+}
+
 // x and y are the source pixel that the cell samples.
 pub data Cell { center: Point, x: Int, y: Int }
 
@@ -20,10 +39,16 @@ pub type Screen {
   pub readonly height: Side,
   pub readonly pitch: Pitch,
   origin: Point,  // The center of the cell in column 0 and row 0.
-  turn: Point,    // The direction in which a row runs.
+  turn: Turn,     // The direction in which a row runs.
 }
+  claim cells_stay_distinct(@width, @height, @pitch)
+  claim @is_on_page(@origin)
 
 pub fn Screen.new(width: Side, height: Side, pitch: Pitch, angle: Degrees) -> Screen {
+  proved require cells_stay_distinct(width, height, pitch)
+
+  claim result.width == width and result.height == height and result.pitch == pitch
+
   // A quarter turn leaves a square grid as it was. With the angle within 45 degrees of level,
   // columns always run down the page, which `cells_between` relies on.
   tilt = (angle.floor_mod(90.0) + 45.0).floor_mod(90.0) - 45.0
@@ -35,7 +60,58 @@ pub fn Screen.new(width: Side, height: Side, pitch: Pitch, angle: Degrees) -> Sc
   Screen { width, height, pitch, origin, turn: space.direction_from_degrees(-tilt) }
 }
 
-fn Screen.to_page(self, column: Int, row: Int) -> Point {
+pub spec fn Screen.is_on_page(self, point: Point) -> Bool {
+  0.0 <= point.x < F64(@width) and 0.0 <= point.y < F64(@height)
+}
+
+// The grid, as claims know it. It runs on past the page in every direction.
+pub spec fn Screen.center_of(self, column: Index, row: Index) -> Point {
+  vec2(
+    @origin.x + (F64(column) * @turn.x - F64(row) * @turn.y) * @pitch,
+    @origin.y + (F64(column) * @turn.y + F64(row) * @turn.x) * @pitch,
+  )
+}
+
+// How far one point is from another, in cells.
+pub spec fn Screen.offset(self, to: Point, from: Point) -> Point {
+  vec2((to.x - from.x) / @pitch, (to.y - from.y) / @pitch)
+}
+
+pub spec fn length_squared(offset: Point) -> F64 { offset.x * offset.x + offset.y * offset.y }
+
+// They're at least 0.99 of a cell apart.
+pub spec fn Screen.are_a_cell_apart(self, a: Point, b: Point) -> Bool {
+  length_squared(@offset(a, b)) >= 0.9801
+}
+
+pub proof fn grid_is_never_crowded(screen: Screen, a: (Index, Index), b: (Index, Index)) {
+  spec center_a = screen.center_of(a.0, a.1)
+  spec center_b = screen.center_of(b.0, b.1)
+
+  require a != b, screen.is_on_page(center_a), screen.is_on_page(center_b)
+
+  claim screen.are_a_cell_apart(center_a, center_b)
+
+  different_cells_are_apart(screen, a, b)
+}
+
+// Every point of the page is within 0.715 of a cell from a center, and so inside a solid's dot.
+pub proof fn grid_has_no_gaps(screen: Screen, point: Point) {
+  require screen.is_on_page(point)
+
+  claim any column: Index {
+    any row: Index {
+      length_squared(screen.offset(screen.center_of(column, row), point)) <= 0.51
+    }
+  }
+
+  position = screen.to_grid(point)
+  nearest_cell_is_close(screen, point, nearest_index(position.x), nearest_index(position.y))
+}
+
+fn Screen.to_page(self, column: Index, row: Index) -> Point {
+  claim identical(result, @center_of(column, row))
+
   @origin + vec2(F64(column), F64(row)).rotate(@turn) * @pitch
 }
 
@@ -55,7 +131,7 @@ pub spec fn Screen.samples_its_own_pixel(self, cell: Cell) -> Bool {
 
 // A cell belongs to the screen only if its center is on the image.
 fn Screen.cell_at(self, center: Point) -> Cell? {
-  claim (result is not none) == (0.0 <= center.x < F64(@width) and 0.0 <= center.y < F64(@height))
+  claim (result is not none) == @is_on_page(center)
   claim if result is some(cell) { cell.center == center and @samples_its_own_pixel(cell) }
 
   if not (0.0 <= center.x < F64(@width) and 0.0 <= center.y < F64(@height)) { return none }

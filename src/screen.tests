@@ -28,6 +28,13 @@ test "an image that's smaller than a cell still has one" (angle: Degrees) {
     == [(0, 1)]
 }
 
+test "every angle gives a turn that passes its check" (angle: Degrees, thousandths: u32) {
+  for each_angle in [angle, F64(thousandths) / 1000.0, -1e-20, 45.0 - 1e-14, -45.0, -1e308] {
+    turn = Screen.new(1, 1, 1.0, each_angle).turn
+    expect is_turn(turn.x, turn.y)
+  }
+}
+
 // Tries every cell of a grid that's far larger than the image, by plain trigonometry. `margin`
 // grows or shrinks the image, since rounding decides a center that's right on its edge.
 fn model_centers(width: Int, height: Int, pitch: F64, angle: F64, margin: F64) -> List<Point> {

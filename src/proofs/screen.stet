@@ -1,0 +1,211 @@
+// The geometry behind a screen's claims. Each bound leaves room for rounding.
+part of screen
+
+// Turning a cell's center to the page and back again finds that cell.
+proof fn center_maps_back(screen: Screen, column: Index, row: Index) {
+  require is_near(column), is_near(row)
+
+  spec found = screen.to_grid(screen.center_of(column, row))
+  claim (found.x - F64(column)).abs() <= 0.001
+  claim (found.y - F64(row)).abs() <= 0.001
+}
+
+// ---- The page is near the origin, where rounding is slight.
+
+spec fn is_near(index: Index) -> Bool { F64(index).abs() <= 3e9 }
+
+spec fn Screen.is_near_page(self, point: Point) -> Bool {
+  point.x.abs() <= 1e10 * @pitch and point.y.abs() <= 1e10 * @pitch
+}
+
+proof fn cell_on_page_is_near(screen: Screen, column: Index, row: Index) {
+  require screen.is_on_page(screen.center_of(column, row))
+
+  claim is_near(column) and is_near(row)
+
+  turn = screen.turn
+  right = F64(column) * turn.x - F64(row) * turn.y
+  down = F64(column) * turn.y + F64(row) * turn.x
+  offset_on_page_is_small(screen.origin.x, right, screen.pitch, F64(screen.width))
+  offset_on_page_is_small(screen.origin.y, down, screen.pitch, F64(screen.height))
+  small_offset_is_near(F64(column), F64(row), turn.x, turn.y)
+}
+
+proof fn offset_on_page_is_small(origin: F64, offset: F64, pitch: Pitch, side: F64) {
+  require offset.abs() <= 1e17, 0.0 <= origin < side <= 3e9, side <= 1e9 * pitch
+  require 0.0 <= origin + offset * pitch < side
+
+  claim offset.abs() <= 1.1e9
+}
+
+proof fn small_offset_is_near(column: F64, row: F64, cos: F64, sin: F64) {
+  spec right = column * cos - row * sin
+  spec down = column * sin + row * cos
+
+  require is_turn(cos, sin), column.abs() <= 1e16, row.abs() <= 1e16
+  require right.abs() <= 1.1e9, down.abs() <= 1.1e9
+
+  claim column.abs() <= 3e9 and row.abs() <= 3e9
+
+  prove (right * cos + down * sin - column).abs() <= 1000.0
+  prove (down * cos - right * sin - row).abs() <= 1000.0
+}
+
+proof fn near_cell_is_near_page(screen: Screen, column: Index, row: Index) {
+  require is_near(column), is_near(row)
+
+  claim screen.is_near_page(screen.center_of(column, row))
+}
+
+// ---- Distances are the same on the grid as on the page.
+
+// Whether these are one offset, in cells: along the page's sides, and along the grid's.
+spec fn is_same_offset(on_page: Point, on_grid: Point, cos: F64, sin: F64) -> Bool {
+  is_turn(cos, sin)
+    and on_page.x.abs() <= 3e10
+    and on_page.y.abs() <= 3e10
+    and (on_grid.x - (on_page.x * cos + on_page.y * sin)).abs() <= 0.0003
+    and (on_grid.y - (on_page.y * cos - on_page.x * sin)).abs() <= 0.0003
+}
+
+proof fn to_grid_keeps_offsets(screen: Screen, a: Point, b: Point) {
+  require screen.is_near_page(a), screen.is_near_page(b)
+
+  spec on_grid = screen.to_grid(a) - screen.to_grid(b)
+  claim is_same_offset(screen.offset(a, b), on_grid, screen.turn.x, screen.turn.y)
+
+  (cos, sin) = (screen.turn.x, screen.turn.y)
+  (right, down) = ((a.x - b.x) / screen.pitch, (a.y - b.y) / screen.pitch)
+  prove right.abs() <= 3e10 and down.abs() <= 3e10
+  prove (screen.to_grid(a).x - screen.to_grid(b).x - (right * cos + down * sin)).abs() <= 0.0003
+  prove (screen.to_grid(a).y - screen.to_grid(b).y - (down * cos - right * sin)).abs() <= 0.0003
+}
+
+proof fn turning_keeps_length(on_page: Point, on_grid: Point, cos: F64, sin: F64) {
+  require is_same_offset(on_page, on_grid, cos, sin)
+  require on_page.x.abs() <= 2.0, on_page.y.abs() <= 2.0
+
+  claim (length_squared(on_grid) - length_squared(on_page)).abs() <= 0.005
+
+  exact = vec2(on_page.x * cos + on_page.y * sin, on_page.y * cos - on_page.x * sin)
+  prove (length_squared(exact) - length_squared(on_page)).abs() <= 1e-6
+  squares_stay_close(on_grid.x, exact.x)
+  squares_stay_close(on_grid.y, exact.y)
+}
+
+proof fn squares_stay_close(a: F64, b: F64) {
+  require b.abs() <= 3.5, (a - b).abs() <= 0.0003
+
+  claim (a * a - b * b).abs() <= 0.0022
+}
+
+proof fn long_on_grid_is_long(on_page: Point, on_grid: Point, cos: F64, sin: F64) {
+  require is_same_offset(on_page, on_grid, cos, sin)
+  require on_grid.x.abs() >= 0.997 or on_grid.y.abs() >= 0.997
+
+  claim length_squared(on_page) >= 0.9801
+
+  if on_page.x.abs() <= 2.0 and on_page.y.abs() <= 2.0 {
+    turning_keeps_length(on_page, on_grid, cos, sin)
+  }
+}
+
+proof fn short_on_grid_is_short(on_page: Point, on_grid: Point, cos: F64, sin: F64) {
+  require is_same_offset(on_page, on_grid, cos, sin)
+  require on_grid.x.abs() <= 0.502, on_grid.y.abs() <= 0.502
+
+  claim length_squared(on_page) <= 0.51
+
+  exact = vec2(on_page.x * cos + on_page.y * sin, on_page.y * cos - on_page.x * sin)
+  prove exact.x.abs() <= 0.51 and exact.y.abs() <= 0.51
+  prove (exact.x * cos - exact.y * sin - on_page.x).abs() <= 0.01
+  prove (exact.x * sin + exact.y * cos - on_page.y).abs() <= 0.01
+  prove on_page.x.abs() <= 2.0 and on_page.y.abs() <= 2.0
+  turning_keeps_length(on_page, on_grid, cos, sin)
+}
+
+// ---- So cells are evenly spread.
+
+proof fn indexes_are_one_apart(a: Index, b: Index, near_a: F64, near_b: F64) {
+  require a != b, is_near(a), is_near(b)
+  require (near_a - F64(a)).abs() <= 0.001, (near_b - F64(b)).abs() <= 0.001
+
+  claim (near_a - near_b).abs() >= 0.997
+}
+
+proof fn different_cells_are_apart(screen: Screen, a: (Index, Index), b: (Index, Index)) {
+  spec center_a = screen.center_of(a.0, a.1)
+  spec center_b = screen.center_of(b.0, b.1)
+
+  require a != b, screen.is_on_page(center_a), screen.is_on_page(center_b)
+
+  claim screen.are_a_cell_apart(center_a, center_b)
+
+  cell_on_page_is_near(screen, a.0, a.1)
+  cell_on_page_is_near(screen, b.0, b.1)
+  center_maps_back(screen, a.0, a.1)
+  center_maps_back(screen, b.0, b.1)
+  (found_a, found_b) = (screen.to_grid(center_a), screen.to_grid(center_b))
+  if a.0 != b.0 {
+    indexes_are_one_apart(a.0, b.0, found_a.x, found_b.x)
+  } else {
+    indexes_are_one_apart(a.1, b.1, found_a.y, found_b.y)
+  }
+
+  to_grid_keeps_offsets(screen, center_a, center_b)
+  on_page = screen.offset(center_a, center_b)
+  long_on_grid_is_long(on_page, found_a - found_b, screen.turn.x, screen.turn.y)
+}
+
+proof fn page_is_near_on_grid(screen: Screen, point: Point) {
+  require screen.is_on_page(point)
+
+  claim screen.is_near_page(point)
+  claim screen.to_grid(point).x.abs() <= 2e9 and screen.to_grid(point).y.abs() <= 2e9
+
+  prove (point.x - screen.origin.x).abs() <= 1.1e9 * screen.pitch
+  prove (point.y - screen.origin.y).abs() <= 1.1e9 * screen.pitch
+}
+
+spec fn nearest_index(position: F64) -> Index {
+  position.round().to_int(-3_000_000_000, 3_000_000_000) else 0
+}
+
+proof fn nearest_index_is_close(position: F64) {
+  require position.abs() <= 2e9
+
+  claim is_near(nearest_index(position))
+  claim (F64(nearest_index(position)) - position).abs() <= 0.5001
+}
+
+proof fn errors_add_up(found: F64, index: F64, position: F64) {
+  require position.abs() <= 2e9, (found - index).abs() <= 0.001, (index - position).abs() <= 0.5001
+
+  claim (found - position).abs() <= 0.502
+}
+
+proof fn nearest_cell_is_close(screen: Screen, point: Point, column: Index, row: Index) {
+  spec position = screen.to_grid(point)
+
+  require screen.is_on_page(point)
+  require column == nearest_index(position.x), row == nearest_index(position.y)
+
+  spec center = screen.center_of(column, row)
+  claim length_squared(screen.offset(center, point)) <= 0.51
+
+  page_is_near_on_grid(screen, point)
+  nearest_index_is_close(position.x)
+  nearest_index_is_close(position.y)
+  center_maps_back(screen, column, row)
+  found = screen.to_grid(center)
+  errors_add_up(found.x, F64(column), position.x)
+  errors_add_up(found.y, F64(row), position.y)
+  near_cell_is_near_page(screen, column, row)
+  to_grid_keeps_offsets(screen, center, point)
+  short_on_grid_is_short(
+    screen.offset(center, point),
+    found - position,
+    screen.turn.x,
+    screen.turn.y,
+  )
+}
