@@ -32,7 +32,7 @@ pub spec fn cells_stay_distinct(width: Side, height: Side, pitch: Pitch) -> Bool
 }
 
 // x and y are the source pixel that the cell samples.
-pub data Cell { center: Point, x: Int, y: Int }
+pub data Cell { column: Index, row: Index, center: Point, x: Int, y: Int }
 
 pub type Screen {
   pub readonly width: Side,
@@ -130,45 +130,150 @@ pub spec fn Screen.samples_its_own_pixel(self, cell: Cell) -> Bool {
 }
 
 // A cell belongs to the screen only if its center is on the image.
-fn Screen.cell_at(self, center: Point) -> Cell? {
-  claim (result is not none) == @is_on_page(center)
-  claim if result is some(cell) { cell.center == center and @samples_its_own_pixel(cell) }
+fn Screen.cell_at(self, column: Index, row: Index) -> Cell? {
+  claim (result is not none) == @is_on_page(@center_of(column, row))
+  claim if result is some(cell) {
+    cell.column == column and cell.row == row and @is_on_grid(cell) and @samples_its_own_pixel(cell)
+  }
 
+  center = @to_page(column, row)
   if not (0.0 <= center.x < F64(@width) and 0.0 <= center.y < F64(@height)) { return none }
-  Cell { center, x: try center.x.to_int(), y: try center.y.to_int() }
+  Cell { column, row, center, x: try center.x.to_int(), y: try center.y.to_int() }
+}
+
+pub spec fn Screen.is_on_grid(self, cell: Cell) -> Bool {
+  identical(cell.center, @center_of(cell.column, cell.row))
+}
+
+pub spec fn Screen.is_in_strip(self, point: Point, top: F64, bottom: F64) -> Bool {
+  @is_on_page(point) and top <= point.y < bottom
+}
+
+pub spec fn has_cell(cells: [Cell], column: Int, row: Int) -> Bool {
+  any cell in cells { cell.column == column and cell.row == row }
 }
 
 // Returns the cells whose centers are at or below `top` and above `bottom`. It's meant for strips
 // that are a few dozen cells tall, so that a whole plate never has to be in memory.
 pub fn Screen.cells_between(self, top: F64, bottom: F64) -> List<Cell> {
   claim every cell in result {
-    @samples_its_own_pixel(cell) and top <= cell.center.y < bottom
+    @is_on_grid(cell) and @samples_its_own_pixel(cell) and top <= cell.center.y < bottom
   }
 
-  corners = [vec2(0.0, top), vec2(0.0, bottom), vec2(F64(@width), top), vec2(F64(@width), bottom)]
-  var leftmost = F64.infinity(), rightmost = -F64.infinity()
-  for corner in corners {
-    leftmost = min(leftmost, @to_grid(corner).x)
-    rightmost = max(rightmost, @to_grid(corner).x)
+  // None is missing.
+  claim every column: Index {
+    every row: Index {
+      if @is_in_strip(@center_of(column, row), top, bottom) { has_cell(result, column, row) }
+    }
   }
+
+  // None is doubled.
+  claim are_in_order(result)
+
+  if not (top < bottom and top < F64(@height) and 0.0 < bottom) { return [] }
+  strip = Strip { top: max(top, 0.0), bottom: min(bottom, F64(@height)) }
 
   var cells = List<Cell>()
-  for column in round_down(leftmost)..=round_up(rightmost) {
-    column_y = @to_page(column, 0).y
-    row_height = @turn.x * @pitch
-    for row in round_down((top - column_y) / row_height)..=round_up(
-      (bottom - column_y) / row_height
-    ) {
-      center = @to_page(column, row)
-      if top <= center.y < bottom and @cell_at(center) is some(cell) { cells.push(cell) }
+  (first_column, last_column) = @columns_crossing(strip)
+  for column in first_column..last_column + 1 {
+    invariant @are_cells_up_to(cells, strip, column, -(1 << 53))
+
+    (first_row, last_row) = @rows_crossing(strip, column)
+    for row in first_row..last_row + 1 {
+      invariant @are_cells_up_to(cells, strip, column, row)
+
+      if @cell_at(column, row) is some(cell) and top <= cell.center.y < bottom { cells.push(cell) }
     }
   }
 
   cells
 }
 
-fn round_down(position: F64) -> Int {
-  position.floor().to_int() else panic("a strip is near the page")
+pub spec fn comes_before(cell: Cell, column: Int, row: Int) -> Bool {
+  cell.column < column or (cell.column == column and cell.row < row)
 }
 
-fn round_up(position: F64) -> Int { -round_down(-position) }
+pub spec fn are_in_order(cells: [Cell]) -> Bool {
+  every j, later in cells {
+    every i in 0..j { comes_before(cells[i], later.column, later.row) }
+  }
+}
+
+// The part of the page that's at or below `top` and above `bottom`.
+data Strip { top: F64, bottom: F64 }
+
+spec fn Screen.holds(self, strip: Strip) -> Bool {
+  0.0 <= strip.top <= strip.bottom <= F64(@height)
+}
+
+spec fn Screen.crosses(self, strip: Strip, column: Index, row: Index) -> Bool {
+  opaque
+  @is_in_strip(@center_of(column, row), strip.top, strip.bottom)
+}
+
+// Returns the first and last columns that may have a cell in the strip.
+fn Screen.columns_crossing(self, strip: Strip) -> (Index, Index) {
+  proved require @holds(strip)
+
+  claim every column: Index {
+    every row: Index {
+      if @crosses(strip, column, row) { result.0 <= column <= result.1 }
+    }
+  }
+
+  top_left = @to_grid(vec2(0.0, strip.top)).x
+  bottom_left = @to_grid(vec2(0.0, strip.bottom)).x
+  top_right = @to_grid(vec2(F64(@width), strip.top)).x
+  bottom_right = @to_grid(vec2(F64(@width), strip.bottom)).x
+  prove every column: Index {
+    every row: Index {
+      if @crosses(strip, column, row) {
+        min(top_left, bottom_left) - 0.5 <= F64(column) <= max(top_right, bottom_right) + 0.5
+      }
+    }
+  } by {
+    column_is_between_corners(self, strip, column, row)
+  }
+
+  (round_down(min(top_left, bottom_left)), round_up(max(top_right, bottom_right)))
+}
+
+// Returns the first and last rows that may have a cell of this column in the strip.
+fn Screen.rows_crossing(self, strip: Strip, column: Index) -> (Index, Index) {
+  proved require @holds(strip)
+
+  claim every row: Index {
+    if @crosses(strip, column, row) { result.0 <= row <= result.1 }
+  }
+
+  highest = @row_at(column, strip.top)
+  lowest = @row_at(column, strip.bottom)
+  prove every row: Index {
+    if @crosses(strip, column, row) { highest - 0.5 <= F64(row) <= lowest + 0.5 }
+  } by {
+    row_is_between_edges(self, strip, column, row)
+  }
+
+  (round_down(highest), round_up(lowest))
+}
+
+// Where a column crosses a level line, counted in rows.
+fn Screen.row_at(self, column: Index, y: F64) -> F64 {
+  (y - @to_page(column, 0).y) / (@turn.x * @pitch)
+}
+
+fn round_down(position: F64) -> Index {
+  claim every index: Index {
+    if position - 0.5 <= F64(index) { result <= index }
+  }
+
+  position.floor().to_int(-(1 << 40), 1 << 40) else panic("a strip is on the page")
+}
+
+fn round_up(position: F64) -> Index {
+  claim every index: Index {
+    if F64(index) <= position + 0.5 { index <= result }
+  }
+
+  -round_down(-position)
+}

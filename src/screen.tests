@@ -28,6 +28,14 @@ test "an image that's smaller than a cell still has one" (angle: Degrees) {
     == [(0, 1)]
 }
 
+test "a strip is cut to the page" {
+  screen = Screen.new(9, 7, 2.0, 15.0)
+  expect screen.cells_between(-F64.infinity(), 1e300) == screen.all_cells()
+  expect screen.cells_between(-5.0, 0.0).is_empty()
+  expect screen.cells_between(7.0, 1e300).is_empty()
+  expect screen.cells_between(5.0, 2.0).is_empty()
+}
+
 test "every angle gives a turn that passes its check" (angle: Degrees, thousandths: u32) {
   for each_angle in [angle, F64(thousandths) / 1000.0, -1e-20, 45.0 - 1e-14, -45.0, -1e308] {
     turn = Screen.new(1, 1, 1.0, each_angle).turn

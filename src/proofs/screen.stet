@@ -157,8 +157,12 @@ proof fn different_cells_are_apart(screen: Screen, a: (Index, Index), b: (Index,
   long_on_grid_is_long(on_page, found_a - found_b, screen.turn.x, screen.turn.y)
 }
 
+spec fn Screen.is_on_page_or_edge(self, point: Point) -> Bool {
+  0.0 <= point.x <= F64(@width) and 0.0 <= point.y <= F64(@height)
+}
+
 proof fn page_is_near_on_grid(screen: Screen, point: Point) {
-  require screen.is_on_page(point)
+  require screen.is_on_page_or_edge(point)
 
   claim screen.is_near_page(point)
   claim screen.to_grid(point).x.abs() <= 2e9 and screen.to_grid(point).y.abs() <= 2e9
@@ -208,4 +212,85 @@ proof fn nearest_cell_is_close(screen: Screen, point: Point, column: Index, row:
     screen.turn.x,
     screen.turn.y,
   )
+}
+
+// ---- The search of a strip starts early enough and ends late enough.
+
+// Whether these are just the strip's cells that come before this column and row.
+spec fn Screen.are_cells_up_to(self, cells: [Cell], strip: Strip, column: Int, row: Int) -> Bool {
+  are_in_order(cells)
+    and (every cell in cells {
+      @is_on_grid(cell)
+        and @samples_its_own_pixel(cell)
+        and strip.top <= cell.center.y < strip.bottom
+        and comes_before(cell, column, row)
+    })
+    and (every c: Index {
+      every r: Index {
+        if (c < column or (c == column and r < row)) and @crosses(strip, c, r) {
+          has_cell(cells, c, r)
+        }
+      }
+    })
+}
+
+proof fn column_is_between_corners(screen: Screen, strip: Strip, column: Index, row: Index) {
+  require screen.holds(strip), screen.crosses(strip, column, row)
+
+  spec top_left = screen.to_grid(vec2(0.0, strip.top)).x
+  spec bottom_left = screen.to_grid(vec2(0.0, strip.bottom)).x
+  spec top_right = screen.to_grid(vec2(F64(screen.width), strip.top)).x
+  spec bottom_right = screen.to_grid(vec2(F64(screen.width), strip.bottom)).x
+  claim min(top_left, bottom_left) - 0.5 <= F64(column) <= max(top_right, bottom_right) + 0.5
+
+  center = screen.center_of(column, row)
+  cell_on_page_is_near(screen, column, row)
+  center_maps_back(screen, column, row)
+  page_is_near_on_grid(screen, center)
+  page_is_near_on_grid(screen, vec2(0.0, strip.top))
+  page_is_near_on_grid(screen, vec2(0.0, strip.bottom))
+  page_is_near_on_grid(screen, vec2(F64(screen.width), strip.top))
+  page_is_near_on_grid(screen, vec2(F64(screen.width), strip.bottom))
+  (left_y, right_y) = if screen.turn.y >= 0.0 {
+    (strip.top, strip.bottom)
+  } else {
+    (strip.bottom, strip.top)
+  }
+
+  (first, last) = (vec2(0.0, left_y), vec2(F64(screen.width), right_y))
+  columns_rise_along_turn(screen, first, center)
+  columns_rise_along_turn(screen, center, last)
+  found = screen.to_grid(center).x
+  is_nearly_between(
+    min(top_left, bottom_left),
+    screen.to_grid(first).x,
+    found,
+    F64(column),
+    screen.to_grid(last).x,
+    max(top_right, bottom_right),
+  )
+}
+
+proof fn is_nearly_between(low: F64, first: F64, found: F64, index: F64, last: F64, high: F64) {
+  require low <= first, first <= found + 0.01, found <= last + 0.01, last <= high
+  require first.abs() <= 2e9, found.abs() <= 2e9, last.abs() <= 2e9, (found - index).abs() <= 0.001
+  require low.abs() <= 2e9, high.abs() <= 2e9
+
+  claim low - 0.5 <= index <= high + 0.5
+}
+
+proof fn columns_rise_along_turn(screen: Screen, from: Point, to: Point) {
+  require screen.is_on_page_or_edge(from), screen.is_on_page_or_edge(to), from.x <= to.x
+  require if screen.turn.y >= 0.0 { from.y <= to.y } else { to.y <= from.y }
+
+  claim screen.to_grid(from).x <= screen.to_grid(to).x + 0.01
+}
+
+proof fn row_is_between_edges(screen: Screen, strip: Strip, column: Index, row: Index) {
+  require screen.holds(strip), screen.crosses(strip, column, row)
+
+  claim screen.row_at(column, strip.top) - 0.5 <= F64(row)
+  claim F64(row) <= screen.row_at(column, strip.bottom) + 0.5
+
+  cell_on_page_is_near(screen, column, row)
 }
