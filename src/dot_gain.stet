@@ -15,6 +15,8 @@ pub type Curve { on_paper: List<Coverage> }  // Indexed by the coverage on the p
   claim @on_paper.is_sorted()
 
 pub fn Curve.without_gain() -> Curve {
+  claim every plate: Coverage { result.printed(plate) == plate }
+
   Curve { on_paper: List.filled_by(solid + 1, plate => plate) }
 }
 

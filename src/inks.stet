@@ -39,6 +39,15 @@ pub fn separate(color: Color, gray_replacement: Fraction) -> Separation {
 
   claim if color.r == 1.0 or color.g == 1.0 or color.b == 1.0 { result.black == 0.0 }
 
+  // Rounding never takes a solid black short of a solid.
+  claim if color == shading.black and gray_replacement == 1.0 {
+    result == Separation { cyan: 0, magenta: 0, yellow: 0, black: 1 }
+  }
+
+  claim if color == shading.black and gray_replacement == 0.0 {
+    result == Separation { cyan: 1, magenta: 1, yellow: 1, black: 0 }
+  }
+
   absorbed = white - color
   black = min(absorbed.r, min(absorbed.g, absorbed.b)) * gray_replacement
   rest = absorbed - gray(black)

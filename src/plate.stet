@@ -1,9 +1,10 @@
 // One ink's plate: its screen, with a dot in each cell that's sized from the image.
-import ./coverage { Coverage }
+import shading
+import ./coverage { Coverage, solid }
 import ./dot_gain { Curve }
-import ./inks { Fraction, Ink }
-import ./ppm { Image }
-import ./screen { Cell, Degrees, Point, Screen }
+import ./inks { Color, Fraction, Ink }
+import ./ppm { Image, Side }
+import ./screen { Cell, Degrees, Index, Point, Screen }
 
 // The range is far wider than any press's or scanner's, and keeps their ratio a valid Pitch.
 pub type PerInch = F64 where 0.01 <= it <= 100_000.0, "has to be from 0.01 to 100000"
@@ -29,9 +30,13 @@ pub type Plate {
   screen: Screen,
 }
   claim @screen.width == @job.image.width and @screen.height == @job.image.height
+  claim @screen.pitch == @job.dpi / @job.ruling
+  claim identical(@screen, Screen.new(@screen.width, @screen.height, @screen.pitch, @angle))
 
 pub fn Plate.new(job: Job, ink: Ink, angle: Degrees) -> Plate {
   proved require screen.cells_stay_distinct(job.image.width, job.image.height, job.pitch())
+
+  claim identical(result.job, job) and result.ink == ink and result.angle == angle
 
   Plate {
     job,
@@ -41,10 +46,58 @@ pub fn Plate.new(job: Job, ink: Ink, angle: Degrees) -> Plate {
   }
 }
 
+// The pixel that a position on the page is in, along one side.
+spec fn pixel_under(position: F64, side: Side) -> Int {
+  claim 0 <= result < side
+  claim every pixel in 0..side {
+    if F64(pixel) <= position < F64(pixel) + 1.0 { result == pixel }
+  }
+
+  (position.to_int() else 0).clamp(0, side - 1)
+}
+
+pub spec fn Job.color_under(self, point: Point) -> Color {
+  @image.color_at(pixel_under(point.x, @image.width), pixel_under(point.y, @image.height))
+}
+
+// The compensated value of this plate's ink, at the pixel under a point.
+pub spec fn Plate.coverage_under(self, point: Point) -> Coverage {
+  separation = inks.separate(@job.color_under(point), @job.gray_replacement)
+  @job.curve.compensate(match @ink {
+    :cyan => separation.cyan
+    :magenta => separation.magenta
+    :yellow => separation.yellow
+    :black => separation.black
+  })
+}
+
+// Whatever the press and the options, no ink lands on white.
+pub proof fn white_stays_bare(plate: Plate, point: Point) {
+  require plate.job.color_under(point) == shading.white
+
+  claim plate.coverage_under(point) == 0
+}
+
+// Black type prints from one solid plate when all gray is replaced, and from three when none is.
+pub proof fn black_stays_solid(plate: Plate, point: Point) {
+  require plate.job.color_under(point) == shading.black
+
+  spec found = plate.coverage_under(point)
+  claim if plate.job.gray_replacement == 1.0 {
+    found == if plate.ink is :black { solid } else { 0 }
+  }
+
+  claim if plate.job.gray_replacement == 0.0 {
+    found == if plate.ink is :black { 0 } else { solid }
+  }
+}
+
 fn Plate.dot_in(self, cell: Cell) -> Dot {
   proved require @screen.samples_its_own_pixel(cell)
 
   claim never panics
+  claim identical(result.center, cell.center)
+  claim result.coverage == @coverage_under(cell.center)
 
   color = @job.image.color_at(cell.x, cell.y)
   value = inks.separate(color, @job.gray_replacement).value(@ink)
@@ -53,8 +106,48 @@ fn Plate.dot_in(self, cell: Cell) -> Dot {
 
 // Returns the dots whose centers are at or below `top` and above `bottom`. A bare cell has none.
 pub fn Plate.dots_between(self, top: F64, bottom: F64) -> List<Dot> {
+  // Each dot is at a cell's center, and is sized from the pixel under it.
+  claim every dot in result {
+    @screen.is_in_strip(dot.center, top, bottom)
+      and @screen.is_a_center(dot.center)
+      and dot.coverage == @coverage_under(dot.center)
+      and dot.coverage > 0
+  }
+
+  // Each cell that needs ink has a dot.
+  claim every column: Index {
+    every row: Index {
+      center = @screen.center_of(column, row)
+      if @screen.is_in_strip(center, top, bottom) and @coverage_under(center) > 0 {
+        any dot in result { identical(dot.center, center) }
+      }
+    }
+  }
+
+  // No dot is doubled.
+  claim every j, later in result {
+    every i in 0..j { @screen.are_a_cell_apart(result[i].center, later.center) }
+  }
+
   var dots = List<Dot>()
-  for cell in @screen.cells_between(top, bottom) {
+  cells = @screen.cells_between(top, bottom)
+  for at, cell in cells {
+    invariant every dot in dots {
+      dot.coverage == @coverage_under(dot.center)
+        and dot.coverage > 0
+        and any i in 0..at { identical(dot.center, cells[i].center) }
+    }
+
+    invariant every i in 0..at {
+      if @coverage_under(cells[i].center) > 0 {
+        any dot in dots { identical(dot.center, cells[i].center) }
+      }
+    }
+
+    invariant every j, later in dots {
+      every i in 0..j { @screen.are_a_cell_apart(dots[i].center, later.center) }
+    }
+
     dot = @dot_in(cell)
     if dot.coverage > 0 { dots.push(dot) }
   }

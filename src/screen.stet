@@ -145,6 +145,12 @@ pub spec fn Screen.is_on_grid(self, cell: Cell) -> Bool {
   identical(cell.center, @center_of(cell.column, cell.row))
 }
 
+pub spec fn Screen.is_a_center(self, point: Point) -> Bool {
+  any column: Index {
+    any row: Index { identical(point, @center_of(column, row)) }
+  }
+}
+
 pub spec fn Screen.is_in_strip(self, point: Point, top: F64, bottom: F64) -> Bool {
   @is_on_page(point) and top <= point.y < bottom
 }
@@ -168,7 +174,9 @@ pub fn Screen.cells_between(self, top: F64, bottom: F64) -> List<Cell> {
   }
 
   // None is doubled.
-  claim are_in_order(result)
+  claim every j, later in result {
+    every i in 0..j { @are_a_cell_apart(result[i].center, later.center) }
+  }
 
   if not (top < bottom and top < F64(@height) and 0.0 < bottom) { return [] }
   strip = Strip { top: max(top, 0.0), bottom: min(bottom, F64(@height)) }
@@ -186,17 +194,8 @@ pub fn Screen.cells_between(self, top: F64, bottom: F64) -> List<Cell> {
     }
   }
 
+  proof ordered_cells_are_apart(self, cells)
   cells
-}
-
-pub spec fn comes_before(cell: Cell, column: Int, row: Int) -> Bool {
-  cell.column < column or (cell.column == column and cell.row < row)
-}
-
-pub spec fn are_in_order(cells: [Cell]) -> Bool {
-  every j, later in cells {
-    every i in 0..j { comes_before(cells[i], later.column, later.row) }
-  }
 }
 
 // The part of the page that's at or below `top` and above `bottom`.

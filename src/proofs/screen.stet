@@ -216,6 +216,27 @@ proof fn nearest_cell_is_close(screen: Screen, point: Point, column: Index, row:
 
 // ---- The search of a strip starts early enough and ends late enough.
 
+spec fn comes_before(cell: Cell, column: Int, row: Int) -> Bool {
+  cell.column < column or (cell.column == column and cell.row < row)
+}
+
+spec fn are_in_order(cells: [Cell]) -> Bool {
+  every j, later in cells {
+    every i in 0..j { comes_before(cells[i], later.column, later.row) }
+  }
+}
+
+proof fn ordered_cells_are_apart(screen: Screen, cells: [Cell]) {
+  require are_in_order(cells)
+  require every cell in cells { screen.is_on_grid(cell) and screen.is_on_page(cell.center) }
+
+  claim every j, later in cells {
+    every i in 0..j { screen.are_a_cell_apart(cells[i].center, later.center) }
+  } by {
+    grid_is_never_crowded(screen, (cells[i].column, cells[i].row), (later.column, later.row))
+  }
+}
+
 // Whether these are just the strip's cells that come before this column and row.
 spec fn Screen.are_cells_up_to(self, cells: [Cell], strip: Strip, column: Int, row: Int) -> Bool {
   are_in_order(cells)
