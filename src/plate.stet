@@ -31,12 +31,12 @@ pub type Plate {
 }
   claim @screen.width == @job.image.width and @screen.height == @job.image.height
   claim @screen.pitch == @job.dpi / @job.ruling
-  claim identical(@screen, Screen.new(@screen.width, @screen.height, @screen.pitch, @angle))
 
 pub fn Plate.new(job: Job, ink: Ink, angle: Degrees) -> Plate {
   proved require screen.cells_stay_distinct(job.image.width, job.image.height, job.pitch())
 
   claim identical(result.job, job) and result.ink == ink and result.angle == angle
+  claim identical(result.screen, Screen.new(job.image.width, job.image.height, job.pitch(), angle))
 
   Plate {
     job,

@@ -6,6 +6,21 @@ const cells_per_strip = 32.0
 
 // Passes the file to `add` a strip at a time.
 pub fn write<E>(plate: Plate, add: fn([u8]) fails E) {
+  // The strips run from the top of the page to the bottom, and each starts where the last ended.
+  claim before Plate.dots_between(drawn, from, to) {
+    identical(drawn, plate)
+      and from <= to
+      and if Plate.dots_between called {
+        last Plate.dots_between(_, _, reached) returned _ and from == reached
+      } else {
+        from == 0.0
+      }
+  } except [add]
+
+  claim if succeeds {
+    last Plate.dots_between(_, _, reached) returned _ and reached == F64(plate.job.image.height)
+  } except [add]
+
   job = plate.job
   (width, height) = (job.image.width, job.image.height)
   add("""
@@ -17,6 +32,13 @@ pub fn write<E>(plate: Plate, add: fn([u8]) fails E) {
 
   var top = 0.0
   while top < F64(height) {
+    invariant 0.0 <= top <= F64(height)
+    invariant if Plate.dots_between called {
+      last Plate.dots_between(_, _, reached) returned _ and reached == top
+    } else {
+      top == 0.0
+    }
+
     bottom = min(top + cells_per_strip * job.pitch(), F64(height))
     add(circles(plate, top, bottom))
     top = bottom
