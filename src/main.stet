@@ -74,6 +74,41 @@ fn refuse_to_replace(input: cli.File, folder: Path) {
 }
 
 fn run(options: Options) {
+  // Nothing is saved until every input has been read, and is known not to be an output.
+  claim before output.save(_, _, _) {
+    read_image(options.image) returned _
+      and refuse_to_replace(options.image, _) returned _
+      and if options.dot_gain is some(file) {
+        read_curve(file) returned _ and refuse_to_replace(file, _) returned _
+      }
+  }
+
+  claim if succeeds { output.save returned _ }
+
+  // What's saved is a plate for each ink, made as the options say.
+  claim before output.save(_, plates, _) {
+    plates.map(each => each.ink) == [:cyan, :magenta, :yellow, :black]
+      and plates.map(each => each.angle)
+        == [options.cyan_angle, options.magenta_angle, options.yellow_angle, options.black_angle]
+      and every each in plates {
+        each.job.dpi == options.dpi
+          and each.job.ruling == options.ruling
+          and each.job.gray_replacement == options.gray_replacement
+      }
+  }
+
+  // Each is made from the image that was read, and from the curve if there is one.
+  claim before output.save(_, plates, _) {
+    every each in plates {
+      (any read_image(_) returned image { identical(each.job.image, image) })
+        and if options.dot_gain is not none {
+          any read_curve(_) returned curve { each.job.curve == curve }
+        } else {
+          each.job.curve == Curve.without_gain()
+        }
+    }
+  }
+
   job = Job {
     image: read_image(options.image),
     dpi: options.dpi,
@@ -96,7 +131,13 @@ fn report(exit_code: u8, message: Str) -> u8 {
   io.report(exit_code, "halftone: {system.unquoted_line(message)}")
 }
 
+// Only a save can change the folder.
+claim never uses files except [files.read, output.save]
+
 fn main() -> u8 {
+  // So a run that's refused leaves it alone.
+  claim if result == 2 { output.save never called }
+
   options = cli.read<Options>("halftone") catch e { return cli.report(e) }
   run(options) catch failure {
     return match failure {

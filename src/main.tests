@@ -116,6 +116,54 @@ fn is_part_of(files: [List<u8>?], job: [List<u8>?]) -> Bool {
   every i, file in files { file is none or file == job[i] }
 }
 
+// The arguments of a job with one fault, and a part of the message that it should get.
+const bad_jobs: List<(Text, Text)> = [
+  ("missing.ppm", "missing.ppm: no such file"),
+  ("press.txt", "it isn't a PPM image"),
+  ("short.ppm", "it ends before its last pixel"),
+  ("bright.ppm", "a sample isn't a whole number"),
+  ("long.ppm", "it has more data after its last pixel"),
+  ("in.ppm --dot-gain missing.txt", "missing.txt: no such file"),
+  ("in.ppm --dot-gain binary.txt", "UTF-8"),
+  ("in.ppm --dot-gain in.ppm", "line 1: expected two percentages"),
+  ("in.ppm --dot-gain fractions.txt", "no measurement above 1%"),
+  ("in.ppm --dot-gain falls.txt", "prints lighter than a smaller dot"),
+  ("in.ppm --dpi 0", "--dpi"),
+  ("wide.ppm --dpi 0.01 --ruling 100000", "the preview is too large"),
+  ("out/preview.ppm", "saving in --out would replace it"),
+]
+
+test "bad input leaves an earlier job as it was" with scenarios {
+  with_tool(() => {
+    write_file("short.ppm", "P6 2 1 255 abcde")
+    write_file("bright.ppm", "P3 2 1 7  0 0 0  0 0 8")
+    write_file("long.ppm", "P3 1 1 7  0 0 0  0")
+    write_file("wide.ppm", "P3 40 1 1 " + "0 ".repeat(120))
+    write_file("binary.txt", concat(["50 70 #", [0xff]]))
+    write_file("fractions.txt", "0.5 0.68")
+    write_file("falls.txt", "40 60\n50 55\n")
+    expect run_command(first_job) == CommandResult {}
+    first = saved_files()
+    expect first.all(file => file is not none)
+
+    for (arguments, reason) in bad_jobs {
+      outcome = run_command("{arguments} -o out --gray-replacement 0")
+      expect outcome.exit_code == 2
+      expect outcome.stderr.contains(reason)
+      expect saved_files() == first
+    }
+  })
+}
+
+test "a job leaves the folder's other files alone" with scenarios {
+  with_tool(() => {
+    expect run_command(first_job) == CommandResult {}
+    write_file("out/logo.svg", "<svg/>")
+    expect run_command(second_job) == CommandResult {}
+    expect read_file("out/logo.svg") == "<svg/>"
+  })
+}
+
 test "whatever fails, the folder has whole files from just one job" with scenarios {
   with_tool(() => {
     expect run_command(second_job) == CommandResult {}

@@ -11,20 +11,30 @@ fn plate_name(ink: Ink) -> Text { "{ink.name}.svg" }
 
 fn file_names() -> List<Text> { Ink.all.map(plate_name) + [preview_name] }
 
+fn path_in(folder: Path, name: Str) -> Path { "{folder}/{name}" }
+
 pub fn would_replace(folder: Path, file: Path) -> Bool {
-  file_names().any(name => io.is_same_file("{folder}/{name}", file))
+  claim never uses files except [files.read]
+
+  file_names().any(name => io.is_same_file(path_in(folder, name), file))
 }
 
 // A missing plate gets noticed, but one that's left from another job could go to press. So runs
 // take turns, and all of the last job's files are removed before any of this one's is saved.
 pub fn save(folder: Path, plates: [Plate], canvas: Canvas) {
-  io.make_folders(folder)
-  _lock = io.lock("{folder}/")
-  for name in file_names() { io.remove("{folder}/{name}") }
-
-  for plate in plates {
-    io.save_with("{folder}/{plate_name(plate.ink)}", add => svg.write(plate, add))
+  claim before io.remove(_, _) { io.lock returned _ }
+  claim before io.save_with(_, _, _) {
+    io.lock returned _
+      and every name in file_names() { io.remove(path_in(folder, name), true) returned _ }
   }
 
-  io.save_with("{folder}/{preview_name}", add => preview.write(canvas, plates, add))
+  io.make_folders(folder)
+  _lock = io.lock("{folder}/")
+  for name in file_names() { io.remove(path_in(folder, name)) }
+
+  for plate in plates {
+    io.save_with(path_in(folder, plate_name(plate.ink)), add => svg.write(plate, add))
+  }
+
+  io.save_with(path_in(folder, preview_name), add => preview.write(canvas, plates, add))
 }
