@@ -86,3 +86,67 @@ test "strips together have each cell of the rotated grid exactly once" (
   allowed = model_centers(width, height, pitch, angle, margin: 1e-9)
   expect found.all(center => allowed.any(other => (other - center).length() < 1e-9))
 }
+
+// The centers within 12 cells of a point, by plain trigonometry.
+fn model_centers_around(screen: Screen, angle: F64, point: Point) -> List<Point> {
+  cos = angle.to_radians().cos()
+  sin = angle.to_radians().sin()
+  middle = vec2(F64(screen.width / 2) + 0.5, F64(screen.height / 2) + 0.5)
+  offset = (point - middle) / screen.pitch
+  first_i = (offset.x * cos - offset.y * sin).round() - 12.0
+  first_j = (offset.x * sin + offset.y * cos).round() - 12.0
+  List.filled_by(25 * 25, at => {
+    (i, j) = (first_i + F64(at % 25), first_j + F64(at / 25))
+    middle + vec2(i * cos + j * sin, j * cos - i * sin) * screen.pitch
+  })
+}
+
+// Compares a square of the page with the model. It's 8 cells on a side, unless an edge cuts it.
+fn expect_model_cells(screen: Screen, angle: F64, middle: Point) {
+  reach = 4.0 * screen.pitch
+  (left, right) = (max(middle.x - reach, 0.0), min(middle.x + reach, F64(screen.width)))
+  (top, bottom) = (max(middle.y - reach, 0.0), min(middle.y + reach, F64(screen.height)))
+  cells = screen.cells_between(top, middle.y) + screen.cells_between(middle.y, bottom)
+  found = cells.map(cell => cell.center).filter(center => left <= center.x < right)
+  model = model_centers_around(screen, angle, middle)
+
+  // An SVG rounds a position by this much, and rounding decides a center that's right on an edge.
+  slack = screen.pitch / 10_000.0
+  for center in model {
+    if left + slack < center.x < right - slack and top + slack < center.y < bottom - slack {
+      expect found.count(other => (other - center).length() < slack) == 1
+    }
+  }
+
+  expect found.all(center => model.any(other => (other - center).length() < slack))
+}
+
+type Percent = Int where 0 <= it <= 100
+
+// Cells run from a thousandth of a pixel, below which a strip of the thinnest page is too long for
+// a quick test, up to the largest that --dpi and --ruling give.
+type PitchPower = Int where -300 <= it <= 700
+
+test "tiny and huge cells are on the grid, anywhere down the tallest page" (
+  pitch_power: PitchPower,
+  half_degrees: HalfDegrees,
+  across: Percent,
+  down: Percent,
+) {
+  pitch = (10.0).pow(F64(pitch_power) / 100.0)
+  angle = F64(half_degrees) / 2.0
+  width = (pitch * 40.0).to_int_clamped(1, 0x7fff_ffff)
+  height = (pitch * 1e9).to_int_clamped(1, 0x7fff_ffff)
+
+  middle = vec2(F64(width) * F64(across), F64(height) * F64(down)) / 100.0
+  expect_model_cells(Screen.new(width, height, pitch, angle), angle, middle)
+}
+
+test "the default screens reach the corners of a poster and of a long banner" {
+  angle = each(15.0, 75.0, 0.0, 45.0)
+  (width, height) = each((5400, 7200), (60_000, 900))
+  screen = Screen.new(width, height, 300.0 / 45.0, angle)
+  for x in [0.0, F64(width)] {
+    for y in [0.0, F64(height)] { expect_model_cells(screen, angle, vec2(x, y)) }
+  }
+}
