@@ -68,17 +68,20 @@ fn model_pixel(plates: [Plate], dots: [List<plate.Dot>], scale: Int, x: Int, y: 
 }
 
 test "a preview of many bands matches one that's drawn a sample at a time" (seed: u32) {
+  // The second has cells of about the default size, and so isn't enlarged.
+  (dpi, scale) = each((41.0, 2), (66.7, 1))
+  (width, height) = (6 / scale, 560 / scale)
   var rng = random.new(seed)
-  pixels = List.filled_by(3 * 3 * 280, _ => "{rng.below(10)}").join(" ")
+  pixels = List.filled_by(3 * width * height, _ => "{rng.below(10)}").join(" ")
   job = Job {
-    ..job_of("P3 3 280 9 {pixels}"),
-    dpi: 41,
+    ..job_of("P3 {width} {height} 9 {pixels}"),
+    dpi,
     gray_replacement: 0.6,
     curve: gaining_press(),
   }
 
   plates = plates_of(job)
-  dots = plates.map(each_plate => each_plate.dots_between(0.0, 280.0))
+  dots = plates.map(each_plate => each_plate.dots_between(0.0, F64(height)))
 
   image = preview_of(job)
   expect (image.width, image.height) == (6, 560)
@@ -86,7 +89,7 @@ test "a preview of many bands matches one that's drawn a sample at a time" (seed
   // These rows are at the ends of the page, of a band, and of the bands that are drawn at once.
   for y in [0, 31, 32, 511, 512, 559, rng.below(560)] {
     for x in 0..6 {
-      error = (image.color_at(x, y) - model_pixel(plates, dots, 2, x, y)).map(shading.abs)
+      error = (image.color_at(x, y) - model_pixel(plates, dots, scale, x, y)).map(shading.abs)
       expect max(error.r, max(error.g, error.b)) <= 0.501 / 255
     }
   }
