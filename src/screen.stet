@@ -84,17 +84,6 @@ pub spec fn Screen.are_a_cell_apart(self, a: Point, b: Point) -> Bool {
   length_squared(@offset(a, b)) >= 0.9801
 }
 
-pub proof fn grid_is_never_crowded(screen: Screen, a: (Index, Index), b: (Index, Index)) {
-  spec center_a = screen.center_of(a.0, a.1)
-  spec center_b = screen.center_of(b.0, b.1)
-
-  require a != b, screen.is_on_page(center_a), screen.is_on_page(center_b)
-
-  claim screen.are_a_cell_apart(center_a, center_b)
-
-  different_cells_are_apart(screen, a, b)
-}
-
 // Every point of the page is within 0.715 of a cell from a center, and so inside a solid's dot.
 pub proof fn grid_has_no_gaps(screen: Screen, point: Point) {
   require screen.is_on_page(point)

@@ -233,7 +233,7 @@ proof fn ordered_cells_are_apart(screen: Screen, cells: [Cell]) {
   claim every j, later in cells {
     every i in 0..j { screen.are_a_cell_apart(cells[i].center, later.center) }
   } by {
-    grid_is_never_crowded(screen, (cells[i].column, cells[i].row), (later.column, later.row))
+    different_cells_are_apart(screen, (cells[i].column, cells[i].row), (later.column, later.row))
   }
 }
 
