@@ -28,7 +28,11 @@ pub fn Canvas.for_job(job: Job) -> Canvas? {
   scale = try Side.of(try (min_pixels_per_cell / job.pitch()).ceil().to_int())
   width = try Side.of(job.image.width * scale)
   height = try Side.of(job.image.height * scale)
+
+  // A cell takes six or more of the preview's pixels across the page.
   proof enlarged_side_has_few_cells(job.image.width, job.pitch(), scale)
+
+  // It takes as many down the page.
   proof enlarged_side_has_few_cells(job.image.height, job.pitch(), scale)
   Canvas { scale, width, height }
 }

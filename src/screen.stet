@@ -84,7 +84,8 @@ pub spec fn Screen.are_a_cell_apart(self, a: Point, b: Point) -> Bool {
   length_squared(@offset(a, b)) >= 0.9801
 }
 
-// Every point of the page is within 0.715 of a cell from a center, and so inside a solid's dot.
+// Every point of the page is within 0.715 of a cell from a center. Near an edge, that center may be
+// off the page.
 pub proof fn grid_has_no_gaps(screen: Screen, point: Point) {
   require screen.is_on_page(point)
 

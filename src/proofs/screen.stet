@@ -88,6 +88,8 @@ proof fn turning_keeps_length(on_page: Point, on_grid: Point, cos: F64, sin: F64
   claim (length_squared(on_grid) - length_squared(on_page)).abs() <= 0.005
 
   exact = vec2(on_page.x * cos + on_page.y * sin, on_page.y * cos - on_page.x * sin)
+
+  // A true turn keeps the length, and the grid's offset is very near it.
   prove (length_squared(exact) - length_squared(on_page)).abs() <= 1e-6
   squares_stay_close(on_grid.x, exact.x)
   squares_stay_close(on_grid.y, exact.y)
@@ -117,9 +119,10 @@ proof fn short_on_grid_is_short(on_page: Point, on_grid: Point, cos: F64, sin: F
   claim length_squared(on_page) <= 0.51
 
   exact = vec2(on_page.x * cos + on_page.y * sin, on_page.y * cos - on_page.x * sin)
-  prove exact.x.abs() <= 0.51 and exact.y.abs() <= 0.51
+
+  // Turning it back gives the offset on the page.
   prove (exact.x * cos - exact.y * sin - on_page.x).abs() <= 0.01
-  prove (exact.x * sin + exact.y * cos - on_page.y).abs() <= 0.01
+  prove (exact.x * sin + exact.y * cos - on_page.y).abs() <= 0.01  // The same for y.
   prove on_page.x.abs() <= 2.0 and on_page.y.abs() <= 2.0
   turning_keeps_length(on_page, on_grid, cos, sin)
 }
