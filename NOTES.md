@@ -20,6 +20,8 @@
 5. Bare paper stays bare and a solid stays solid, whatever the press's dot gain.
 6. A screen has no holes and no doubled dots, at any angle.
 7. The output folder never holds plates from two different jobs.
+8. A plate's dot is the compensated value of that ink at the pixel under its center.
+9. Bad input leaves the output folder as it was.
 
 ## Other rules that a user would notice
 
@@ -36,5 +38,5 @@
 - The preview is the image's size times the smallest whole number that gives a cell at least six
   pixels across. It uses the usual screen colors of process inks.
 - A run removes the five files of the folder's last job before it saves its own, so one that fails
-  may leave some missing. Bad input leaves the folder alone. Runs in one folder take turns.
+  may leave some missing. Runs in one folder take turns.
 - A run is refused if one of those five files is its image or its curve.

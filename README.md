@@ -33,21 +33,57 @@ It exits with 2 for a bad option or input, and with 1 if it couldn't save.
 
 ## What's proved
 
+**Inks and dot gain**
+
 - Every ink value is from zero to one.
 - Black is the chosen share of a color's darkest common part, and never more than that part. Each
   other ink is reduced by that same amount.
-- Every cell that a screen gives out samples the one pixel that its center is in, and that pixel is
-  inside the image.
 - For any curve, compensation never decreases as the ink value rises, and leaves zero and full
   coverage unchanged. Short of a solid, it picks the smallest dot that the curve says prints dark
   enough, to 0.01%.
 - A curve that's accepted never falls, and passes through each of its measurements.
 
+**Screens,** at every size, ruling and angle that the tool accepts, and allowing for rounding
+
+- A screen gives out every cell of its grid whose center is on the image, once, and no others.
+- Each cell samples the one pixel that its center is in, and that pixel is inside the image.
+- No two cells are closer than 0.99 of a cell, and no point of the page is farther than 0.715 of a
+  cell from a center. Near an edge, that center may be off the image, and so have no dot.
+
+**Plates**
+
+- A dot's coverage is the compensated value of the plate's ink at the pixel under its center. Every
+  cell where that's above zero has one dot, and there are no other dots.
+- A white pixel gets no dot on any plate. A black one gets solid black alone when all gray is
+  replaced, and solid cyan, magenta and yellow alone when none is.
+- A job has one plate for each ink, made from the image and the curve that were read, with the given
+  dpi, ruling and gray replacement, and that ink's angle.
+- An SVG is drawn from strips that cover the page from top to bottom, with no gap or overlap.
+
+**The folder**
+
+- Nothing in it changes until the image and the curve have been read and accepted. A run that exits
+  with 2 has changed no file.
+- No file is saved until the last job's have been removed.
+
+These proofs start at the samples and the measurements that were read, and stop at each dot's center
+and coverage. They don't say that a run ends, or that it has enough memory or disk.
+
+## What's checked as it runs
+
+- The proofs about screens need the direction of a screen's rows to have a length of 1, and to be
+  within about 45 degrees of level. It comes from a sine and a cosine, so it's checked as each screen
+  is made.
+
 ## What's only tested
 
-- That the cells lie on the rotated grid, with none missing or doubled.
-- That a dot's area matches its coverage, and that the steps above are joined up rightly. A script
-  compares every circle in a job's four files with a separate model.
-- Reading images and curves, the straight lines between measurements, and drawing the preview.
+- That the rows run at the angle that was asked for, from a cell on the middle pixel.
+- The default options, and that the default angles are 30 degrees apart, or 15 for yellow.
+- That a dot's area matches its coverage, and that each step up in coverage gives a larger dot.
+- Writing the dots as circles. A script compares every circle of four jobs with a separate model.
+  One is an 18 by 24 inch poster with the default options.
+- Reading options, images and curves, that good ones are accepted, the straight lines between
+  measurements, and drawing the preview.
+- That an input is never saved over, and that the folder's other files are left alone.
 - That a folder never holds files from two jobs, after a kill, a power cut, a failing disk or two
   runs at once.
