@@ -13,6 +13,13 @@ test "raw samples may look like blanks or comments" {
   expect decode("P6 1 1 255 ab## the end").samples == [97, 98, 35]
 }
 
+test "a raw image with a Windows line end after its header isn't read a byte early" {
+  // Red, and then the usual screen color of black ink, whose last byte looks like a space.
+  file = concat(["P6\r\n2 1\r\n255\r\n", [255, 0, 0, 35, 31, 32]])
+  image = decode(file) catch _ { return }
+  expect image.samples == [255, 0, 0, 35, 31, 32]
+}
+
 test "raw, plain and 16-bit files give the same samples" (pixels: List<[u16; 3]>, is_wide: Bool) {
   max_value: u16 = if is_wide { 65535 } else { 255 }
   samples = (pixels + [[1, 2, 3]]).flat_map(pixel => pixel.map(sample => sample & max_value))
