@@ -35,6 +35,53 @@ test "raw, plain and 16-bit files give the same samples" (pixels: List<[u16; 3]>
   expect decode(plain).samples == samples
 }
 
+// What a writer may put between a header and its pixels, or after the pixels.
+table Filler | text: Str {
+  space      | " "
+  tab        | "\t"
+  line_feed  | "\n"
+  carriage   | "\r"
+  comment    | "#\n"
+}
+
+type Fillers = List<Filler> where it.size <= 3
+
+// Most of these are the bytes of some filler.
+const sample_bytes: List<u8> = [' ', '\t', '\n', '\r', '#', 0, 200]
+
+type SampleChoice = Int where 0 <= it < sample_bytes.size
+
+test "a raw image is read as it was written or refused, whatever is around its pixels" (
+  choices: [SampleChoice; 6],
+  gap: Filler,
+  extra_gap: Fillers,
+  ending: Fillers,
+  is_wide: Bool,
+) {
+  raster = choices.map(choice => sample_bytes[choice])
+  file = concat([
+    if is_wide { "P6 1 1 65535" } else { "P6 2 1 255" },
+    gap.text,
+    extra_gap.map(filler => filler.text).join(""),
+    raster,
+    ending.map(filler => filler.text).join(""),
+  ])
+
+  image = decode(file) catch _ {
+    // After a proper header, only an ending and a first sample that both look like filler can be
+    // grounds to refuse it.
+    expect not extra_gap.is_empty() or (not ending.is_empty() and raster[0] is not 0 | 200)
+    return
+  }
+
+  var read_back = List<u8>()
+  for sample in image.samples {
+    if is_wide { read_back.put_be16(sample) } else { read_back.push(u8(sample)) }
+  }
+
+  expect read_back == raster
+}
+
 type SmallSide = Int where 1 <= it <= 9
 
 test "each pixel is found where it was written" (width: SmallSide, height: SmallSide) {
