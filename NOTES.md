@@ -35,6 +35,8 @@
 - A curve is refused if it falls, has two values for one patch, or moves 0% or 100%. So is one with
   no patch above 1%, which is probably written in fractions. A flat stretch is accepted.
 - An image file holds one image, and anything after it but blanks and comments is refused.
+- A raw image is refused if its pixels could start at either of two places. That's when it has bytes
+  to spare and its first pixel looks like a blank or a comment, as after a header that ends in CR LF.
 - The preview is the image's size times the smallest whole number that gives a cell at least six
   pixels across. It uses the usual screen colors of process inks.
 - A run removes the five files of the folder's last job before it saves its own, so one that fails

@@ -24,6 +24,7 @@ pub table Problem | message: Str {
   bad_sample      | "a sample isn't a whole number from 0 to the image's maximum value"
   cut_short       | "it ends before its last pixel"
   extra_data      | "it has more data after its last pixel"
+  unclear_start   | "it's unclear where its pixels start: put just one blank before them, and none after"
 }
 
 pub fn Image.color_at(self, x: Int, y: Int) -> Color {
@@ -123,8 +124,17 @@ fn Reader.raw_samples(edit self, count: Size, max_value: MaxValue) -> List<u16> 
   @skip_comment()
   sample_size = if max_value < 256 { 1 } else { 2 }
   raster = @rest.slice(1, 1 + count * sample_size) else fail Problem.cut_short
+  if could_start_later(@rest[1..], raster.size) { fail Problem.unclear_start }
   @rest = @rest[1 + raster.size..]
 
   if sample_size == 1 { return raster.map(byte => u16(byte)) }
   List.filled_by(count, i => u16(raster[2 * i]) * 256 + raster[2 * i + 1])
+}
+
+// Whether these bytes could also be more of the header, such as the LF of a CR LF, and then a whole
+// raster. A wrong guess would move every sample to another channel.
+fn could_start_later(bytes: [u8], raster_size: Size) -> Bool {
+  var reader = Reader { rest: bytes }
+  reader.skip_comment()
+  reader.rest.size > raster_size and blanks.has(reader.rest[0])
 }

@@ -11,13 +11,13 @@ test "raw samples may look like blanks or comments" {
   expect decode("P6\n2 1\n255\n\n #\t\r#").samples == [10, 32, 35, 9, 13, 35]
   expect decode("P6#a\n1#b\r1 255#c\n ab").samples == [32, 97, 98]
   expect decode("P6 1 1 255 ab## the end").samples == [97, 98, 35]
+  expect decode("P6 1 1 255 #ab\n").samples == [35, 97, 98]
 }
 
 test "a raw image with a Windows line end after its header isn't read a byte early" {
   // Red, and then the usual screen color of black ink, whose last byte looks like a space.
   file = concat(["P6\r\n2 1\r\n255\r\n", [255, 0, 0, 35, 31, 32]])
-  image = decode(file) catch _ { return }
-  expect image.samples == [255, 0, 0, 35, 31, 32]
+  expect decode(file) fails :unclear_start
 }
 
 test "raw, plain and 16-bit files give the same samples" (pixels: List<[u16; 3]>, is_wide: Bool) {
