@@ -8,6 +8,11 @@ test "a file may have comments, commas, percent signs and Windows line ends" {
   expect [2500, 5000, 7500].map(plate => curve.printed(plate)) == [3826, 6800, 8400]
 }
 
+test "a comment doesn't hide the measurements after it in a file with old Mac line ends" {
+  curve = parse("25 38  # quarter tone\r50 68\r75 88\r")
+  expect [2500, 5000, 7500].map(plate => curve.printed(plate)) == [3800, 6800, 8800]
+}
+
 test "a line that isn't two percentages is refused by its number" {
   line = each("50", "50 60 70", "50 x", "-1 5", "50 100.001", "50 nan", "12,5 20,5", "50,")
   expect refusal("# press\n10 20\n{line}\n")
