@@ -13,6 +13,30 @@ test "a comment doesn't hide the measurements after it in a file with old Mac li
   expect [2500, 5000, 7500].map(plate => curve.printed(plate)) == [3800, 6800, 8800]
 }
 
+type LineEnd = Int where 0 <= it <= 2
+
+// How a measurement's line is written.
+data Layout { has_comma: Bool, has_comment: Bool, has_heading: Bool, end: LineEnd }
+
+test "every measurement counts, and so does every line, whatever the layout" (
+  layouts: [Layout; 4],
+) {
+  percents = [(10, 19), (25, 38), (50, 68), (75, 88)]
+  var text = "", line_count = 0
+  for i, layout in layouts {
+    end = ["\n", "\r\n", "\r"][layout.end]
+    separator = if layout.has_comma { ", " } else { "\t" }
+    comment = if layout.has_comment { " # 1 2" } else { "" }
+    if layout.has_heading { text.add("# patch {i}{end}") }
+    text.add("{percents[i].0}{separator}{percents[i].1}{comment}{end}")
+    line_count += if layout.has_heading { 2 } else { 1 }
+  }
+
+  curve = parse(text)
+  for (plate, paper) in percents { expect curve.printed(plate * 100) == paper * 100 }
+  expect parse(text + "oops") fails :bad_line(line_count + 1)
+}
+
 test "a line that isn't two percentages is refused by its number" {
   line = each("50", "50 60 70", "50 x", "-1 5", "50 100.001", "50 nan", "12,5 20,5", "50,")
   expect refusal("# press\n10 20\n{line}\n")
