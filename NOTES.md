@@ -34,6 +34,7 @@
   are joined by straight lines from 0% to 100%.
 - A curve is refused if it falls, has two values for one patch, or moves 0% or 100%. So is one with
   no patch above 1%, which is probably written in fractions. A flat stretch is accepted.
+- A curve's file is UTF-8, and its lines may end with LF, CR LF or CR.
 - An image file holds one image, and anything after it but blanks and comments is refused.
 - A raw image is refused if its pixels could start at either of two places. That's when it has bytes
   to spare and its first pixel looks like a blank or a comment, as after a header that ends in CR LF.

@@ -9,7 +9,10 @@ const one_percent = solid / 100
 
 pub fn parse(text: Str) -> Curve {
   var measurements = List<Measurement>()
-  for index, line in text.trim_prefix("\u{feff}").lines() {
+
+  // A lone CR ends a line too, or a comment would run on over the next measurements.
+  with_line_feeds = text.replace("\r\n", "\n").replace("\r", "\n")
+  for index, line in with_line_feeds.lines() {
     (content, _) = line.cut('#')
     if content.is_blank() { continue }
     measurements.push(parse_measurement(content) else fail Problem.bad_line(index + 1))
