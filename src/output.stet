@@ -28,6 +28,9 @@ pub fn save(folder: Path, plates: [Plate], canvas: Canvas) {
       and every name in file_names() { io.remove(path_in(folder, name), true) returned _ }
   }
 
+  // So `file_names` can't leave out a file that a job saves.
+  claim before io.save_with(saved, _, _) { io.remove(saved, true) returned _ }
+
   io.make_folders(folder)
   _lock = io.lock("{folder}/")
   for name in file_names() { io.remove(path_in(folder, name)) }
