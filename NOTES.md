@@ -4,11 +4,24 @@
 
 - **What happens to a cell that hangs over the page's edge?** The spec says that every cell's center
   maps to a pixel inside the image. So a cell whose center is off the image has no dot, and the dots
-  that remain are cut at the edge. This leaves a solid's outer edge scalloped by up to half a cell.
+  that remain are cut at the edge. This leaves a solid's outer edge scalloped by about half a cell.
   The other reading would give such a cell the nearest pixel.
 - **Should the other inks be scaled back up once black is taken out?** The spec says that they are
   "reduced by the same amount", so it's a plain subtraction. Inks overlap on paper, so dark colors
-  print lighter than the image when black and the other inks share them.
+  print lighter than the image when black and the other inks share them. With the default options,
+  navy (0, 0, 128) previews as a grayish (70, 58, 108). Scaling, or less gray replacement by default,
+  would keep such colors dark.
+- **Should a run that fails keep the folder's last job?** Today that job is removed first, so a full
+  disk or Ctrl-C leaves no job, but nor can old plates pass for new ones. The other way is to draw all
+  five files before replacing any, which needs room for both jobs.
+- **Should a huge job be refused?** The spec gives no limit, so there's none but a PPM's. A slip of
+  `--dpi 3` for 300 makes 10,000 times as many dots: hundreds of gigabytes for a 3000 by 2000 photo.
+- **Should a line that's thinner than a cell always print?** The spec gives each cell one pixel, so it
+  needn't. With the default options, a level black line 3 pixels thick gets no dots at about a third
+  of the heights that it could be at. Averaging a cell's pixels would keep it, as a tint.
+- **Should a curve that no real press has be refused?** Any that never falls is accepted. So if its
+  second column is in fractions or densities, as in `25 0.38`, `50 0.68` and `75 0.88`, nearly every
+  tint gets a dot of over 75%, with no warning. A check could also refuse a press that loses ink.
 
 ## Rules that must always hold
 
@@ -41,5 +54,9 @@
 - The preview is the image's size times the smallest whole number that gives a cell at least six
   pixels across. It uses the usual screen colors of process inks.
 - A run removes the five files of the folder's last job before it saves its own, so one that fails
-  may leave some missing. Runs in one folder take turns.
+  may leave some missing. The new files don't keep the old ones' permissions. Runs in one folder
+  take turns.
+- A run that's killed may leave a hidden, unfinished file in the folder. The next run removes it.
+- A link in the output folder may not lead out of it. A run is refused if it would read its image or
+  its curve through one, or if one has the name of a file that it saves.
 - A run is refused if one of those five files is its image or its curve.

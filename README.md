@@ -54,8 +54,9 @@ It exits with 2 for a bad option or input, and with 1 if it couldn't save.
 
 - A dot's coverage is the compensated value of the plate's ink at the pixel under its center. Every
   cell where that's above zero has one dot, and there are no other dots.
-- A white pixel gets no dot on any plate. A black one gets solid black alone when all gray is
-  replaced, and solid cyan, magenta and yellow alone when none is.
+- A cell that's centered on a white pixel has no dot. One on a black pixel gets solid black alone
+  when all gray is replaced, and solid cyan, magenta and yellow alone when none is. A pixel that's
+  under no center isn't printed, so a line that's thinner than a cell can vanish.
 - A job has one plate for each ink, made from the image and the curve that were read, with the given
   dpi, ruling and gray replacement, and that ink's angle.
 - An SVG is drawn from strips that cover the page from top to bottom, with no gap or overlap.
@@ -85,5 +86,5 @@ and coverage. They don't say that a run ends, or that it has enough memory or di
 - Reading options, images and curves, that good ones are accepted, the straight lines between
   measurements, and drawing the preview.
 - That an input is never saved over, and that the folder's other files are left alone.
-- That a folder never holds files from two jobs, after a kill, a power cut, a failing disk or two
-  runs at once.
+- That a folder's five files are never from two jobs, after a kill, a power cut, a failing disk or
+  two runs at once.
