@@ -229,3 +229,21 @@ test "whatever fails, the folder has whole files from just one job" with scenari
     if outcome.exit_code == 0 { expect left == second }
   })
 }
+
+fn white_image(width: Int, height: Int) -> Text {
+  "P3 {width} {height} 1\n" + "1 1 1\n".repeat(width * height)
+}
+
+test "a job that's too large doesn't cost the folder its last job" with scenarios {
+  with_tool(() => {
+    expect run_command(first_job) == CommandResult {}
+    first = saved_files()
+
+    // A cell is six pixels, so this is a sixth of a cell too long.
+    write_file("long.ppm", white_image(60_001, 1))
+    outcome = run_command("long.ppm -o out --dpi 270")
+    expect outcome.exit_code == 2
+    expect outcome.stderr.contains("too large")
+    expect saved_files() == first
+  })
+}
