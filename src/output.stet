@@ -1,6 +1,7 @@
 // Saves a job's plates and its preview in a folder.
 import io
 import ./inks { Ink }
+import ./job_size
 import ./plate { Plate }
 import ./preview { Canvas }
 import ./svg
@@ -22,6 +23,8 @@ pub fn would_replace(folder: Path, file: Path) -> Bool {
 // A missing plate gets noticed, but one that's left from another job could go to press. So runs
 // take turns, and all of the last job's files are removed before any of this one's is saved.
 pub fn save(folder: Path, plates: [Plate], canvas: Canvas) {
+  proved require every plate in plates { job_size.measure(plate.job).may_be_made() }
+
   claim before io.remove(_, _) { io.lock returned _ }
   claim before io.save_with(_, _, _) {
     io.lock returned _
