@@ -14,8 +14,6 @@
 - **Should a run that fails keep the folder's last job?** Today that job is removed first, so a full
   disk or Ctrl-C leaves no job, but nor can old plates pass for new ones. The other way is to draw all
   five files before replacing any, which needs room for both jobs.
-- **Should a huge job be refused?** The spec gives no limit, so there's none but a PPM's. A slip of
-  `--dpi 3` for 300 makes 10,000 times as many dots: hundreds of gigabytes for a 3000 by 2000 photo.
 - **Should a line that's thinner than a cell always print?** The spec gives each cell one pixel, so it
   needn't. With the default options, a level black line 3 pixels thick gets no dots at about a third
   of the heights that it could be at. Averaging a cell's pixels would keep it, as a tint.
@@ -34,7 +32,9 @@
 6. A screen has no holes and no doubled dots, at any angle.
 7. The output folder never holds plates from two different jobs.
 8. A plate's dot is the compensated value of that ink at the pixel under its center.
-9. Bad input leaves the output folder as it was.
+9. A job or a curve that's refused leaves the output folder as it was, and makes no folder where there
+   was none.
+10. No job over a size limit is started, and none within the limits is refused for its size.
 
 ## Other rules that a user would notice
 
@@ -43,6 +43,8 @@
   equal ones.
 - `--dpi` and `--ruling` are from 0.01 to 100,000, which keeps the grid's arithmetic in range. A cell
   may be smaller than a pixel.
+- The size limits are exact if the dpi and the ruling are whole numbers. With other numbers, rounding
+  may settle a tie either way. A fault in the image or the curve is reported before a job's size.
 - One curve serves all four inks. Its measurements may come in any order, are rounded to 0.01%, and
   are joined by straight lines from 0% to 100%.
 - A curve is refused if it falls, has two values for one patch, or moves 0% or 100%. So is one with

@@ -29,6 +29,10 @@ The image may be plain (P3) or raw (P6), with up to 16 bits a sample. Each line 
 has a patch's percent coverage on the plate, and then what it measured on paper: `50 68` means that a
 50% dot prints as 68%. A comma may separate the two, and `#` starts a comment.
 
+A job is refused as too large if either side is over 10,000 cells, or the two multiplied are over
+25,000,000. A side's length in cells is its pixels, times the ruling, divided by the dpi, unrounded
+and whatever the angles. A job right at a limit is made, and so is 48 by 72 inches at 85 lines.
+
 It exits with 2 for a bad option or input, and with 1 if it couldn't save.
 
 ## What's proved
@@ -61,10 +65,16 @@ It exits with 2 for a bad option or input, and with 1 if it couldn't save.
   dpi, ruling and gray replacement, and that ink's angle.
 - An SVG is drawn from strips that cover the page from top to bottom, with no gap or overlap.
 
+**Size**
+
+- No job over a limit is started, and none within the limits is refused for its size. That's exact if
+  the dpi and the ruling are whole numbers, and otherwise to a part in a trillion.
+- Every job within the limits has a preview whose width and height fit in a PPM.
+
 **The folder**
 
 - Nothing in it changes until the image and the curve have been read and accepted. A run that exits
-  with 2 has changed no file.
+  with 2 has changed no file and made no folder.
 - No file is saved until the last job's have been removed.
 
 These proofs start at the samples and the measurements that were read, and stop at each dot's center

@@ -2,6 +2,11 @@
 // disk or the memory.
 import ./plate { Job, PerInch }
 import ./ppm { Side }
+import ./screen
+
+// These limits are in cells, and are the owner's. They allow 48 by 72 inches at 85 lines per inch.
+pub const max_side = 10_000
+pub const max_area = 25_000_000
 
 // The width and the height are in pixels.
 pub data JobSize { width: Side, height: Side, dpi: PerInch, ruling: PerInch }
@@ -13,13 +18,38 @@ pub fn measure(job: Job) -> JobSize {
   JobSize { width: job.image.width, height: job.image.height, dpi: job.dpi, ruling: job.ruling }
 }
 
+pub fn JobSize.is_within_limits(self) -> Bool {
+  claim if result { @may_be_made() } else { @may_be_refused() }
+  claim never panics
+
+  // A float can't hold the area exactly, and would put some jobs on the wrong side of its limit.
+  if whole(@dpi) is some(dpi) and whole(@ruling) is some(ruling) {
+    (across, down) = (i128(@width) * ruling, i128(@height) * ruling)
+    return max(across, down) <= max_side * dpi and across * down <= max_area * dpi * dpi
+  }
+
+  (across, down) = (F64(@width) * @ruling / @dpi, F64(@height) * @ruling / @dpi)
+  max(across, down) <= F64(max_side) and across * down <= F64(max_area)
+}
+
 // The limits, as claims know them. They're exact if the dpi and the ruling are whole numbers, and
 // otherwise leave a part in a trillion for rounding.
 pub spec fn JobSize.may_be_made(self) -> Bool {
-  @fits_share_of_limits(1.0 + 1e-12)
-    and if whole(@dpi) is some(dpi) and whole(@ruling) is some(ruling) {
-      @fits_exactly(dpi, ruling)
-    }
+  opaque
+  if whole(@dpi) is some(dpi) and whole(@ruling) is some(ruling) {
+    @fits_exactly(dpi, ruling)
+  } else {
+    @fits_share_of_limits(1.0 + 1e-12)
+  }
+}
+
+pub spec fn JobSize.may_be_refused(self) -> Bool {
+  opaque
+  if whole(@dpi) is some(dpi) and whole(@ruling) is some(ruling) {
+    not @fits_exactly(dpi, ruling)
+  } else {
+    not @fits_share_of_limits(1.0 - 1e-12)
+  }
 }
 
 spec fn JobSize.fits_share_of_limits(self, share: F64) -> Bool {
@@ -41,4 +71,38 @@ fn whole(rate: PerInch) -> WholePerInch? {
 
   number = try WholePerInch.of(try rate.to_int())
   if F64(number) == rate { number } else { none }
+}
+
+// What the screens and the preview need to know of a job that's made.
+pub proof fn sides_are_short(size: JobSize) {
+  require size.may_be_made()
+
+  spec pitch = size.dpi / size.ruling
+  claim F64(size.width) <= 20_000.0 * pitch and F64(size.height) <= 20_000.0 * pitch
+  claim screen.cells_stay_distinct(size.width, size.height, pitch)
+
+  if whole(size.dpi) is some(dpi) and whole(size.ruling) is some(ruling) {
+    whole_side_is_short(size.width, dpi, ruling)
+    whole_side_is_short(size.height, dpi, ruling)
+  }
+
+  side_is_short(size.width, size.dpi, size.ruling)
+  side_is_short(size.height, size.dpi, size.ruling)
+}
+
+proof fn whole_side_is_short(side: Side, dpi: WholePerInch, ruling: WholePerInch) {
+  require side * ruling <= 10_000 * dpi
+
+  claim F64(side) * F64(ruling) / F64(dpi) <= 15_000.0
+
+  product = side * ruling
+  prove F64(product) <= 10_001.0 * F64(dpi)
+  prove (F64(side) * F64(ruling) - F64(product)).abs() <= 1.0
+  prove F64(side) * F64(ruling) <= 11_000.0 * F64(dpi)
+}
+
+proof fn side_is_short(side: Side, dpi: PerInch, ruling: PerInch) {
+  require F64(side) * ruling / dpi <= 15_000.0
+
+  claim F64(side) <= 20_000.0 * (dpi / ruling)
 }

@@ -5,6 +5,7 @@ import system
 import ./curve_file
 import ./dot_gain { Curve }
 import ./inks { Fraction, Ink }
+import ./job_size { max_area, max_side }
 import ./output
 import ./plate { Job, PerInch, Plate }
 import ./ppm { Image }
@@ -63,6 +64,19 @@ fn read_curve(file: cli.File) -> Curve {
   }
 }
 
+fn refuse_if_too_large(job: Job) {
+  spec size = job_size.measure(job)
+  claim if fails { size.may_be_refused() } else { size.may_be_made() }
+
+  if not job_size.measure(job).is_within_limits() {
+    fail Failure.bad_input(
+      "the job is too large: at this --dpi and --ruling it's "
+        + "{job.inches(job.image.width)} by {job.inches(job.image.height)} inches, and over "
+        + "{max_side.with_commas()} cells on a side or {max_area.with_commas()} in all"
+    )
+  }
+}
+
 fn refuse_to_replace(input: cli.File, folder: Path) {
   is_output = output.would_replace(folder, input.path()) catch e {
     fail Failure.not_saved(e.unquoted())
@@ -84,6 +98,11 @@ fn run(options: Options) {
   }
 
   claim if succeeds { output.save returned _ }
+
+  // Only these checks stop a job, so there's no other limit on its size.
+  claim if fails and output.save never called {
+    read_image failed or read_curve failed or refuse_if_too_large failed or refuse_to_replace failed
+  }
 
   // What's saved is a plate for each ink, made as the options say.
   claim before output.save(_, plates, _) {
@@ -117,8 +136,9 @@ fn run(options: Options) {
     curve: if options.dot_gain is some(file) { read_curve(file) } else { Curve.without_gain() },
   }
 
+  refuse_if_too_large(job)
+  proof job_size.sides_are_short(job_size.measure(job))
   canvas = Canvas.for_job(job)
-    else fail Failure.bad_input("at this --dpi and --ruling, the preview is too large for a PPM")
   plates = Ink.all.map(ink => Plate.new(job, ink, options.angle(ink)))
 
   folder = options.out.path()

@@ -119,8 +119,10 @@ test "bad input is refused, and nothing is saved" with scenarios {
     expect run_command("in.ppm -o out --dot-gain falls.txt")
       == refusal("falls.txt: 50% prints lighter than a smaller dot does")
     write_file("wide.ppm", "P3 40 1 1 " + "0 ".repeat(120))
-    expect run_command("wide.ppm -o out --dpi 0.01 --ruling 100000")
-      == refusal("at this --dpi and --ruling, the preview is too large for a PPM")
+    expect run_command("wide.ppm -o out --dpi 0.01 --ruling 100000") == refusal(
+      "the job is too large: at this --dpi and --ruling it's 4000 by 100 inches, and over "
+        + "10,000 cells on a side or 25,000,000 in all"
+    )
     expect read_file("out/cyan.svg") is none
   })
 }
@@ -180,7 +182,10 @@ const bad_jobs: List<(Text, Text)> = [
   ("in.ppm --dot-gain fractions.txt", "no measurement above 1%"),
   ("in.ppm --dot-gain falls.txt", "prints lighter than a smaller dot"),
   ("in.ppm --dpi 0", "--dpi"),
-  ("wide.ppm --dpi 0.01 --ruling 100000", "the preview is too large"),
+  ("wide.ppm --dpi 0.01 --ruling 100000", "too large"),
+  ("card.ppm --dpi 0.01 --ruling 100000", "too large"),
+  ("tall.ppm --dpi 1 --ruling 20", "too large"),
+  ("in.ppm --dpi 1 --ruling 5001", "too large"),
   ("out/preview.ppm", "saving in --out would replace it"),
 ]
 
@@ -190,6 +195,8 @@ test "bad input leaves an earlier job as it was" with scenarios {
     write_file("bright.ppm", "P3 2 1 7  0 0 0  0 0 8")
     write_file("long.ppm", "P3 1 1 7  0 0 0  0")
     write_file("wide.ppm", "P3 40 1 1 " + "0 ".repeat(120))
+    write_file("card.ppm", white_image(3, 2))
+    write_file("tall.ppm", white_image(1, 501))
     write_file("binary.txt", concat(["50 70 #", [0xff]]))
     write_file("fractions.txt", "0.5 0.68")
     write_file("falls.txt", "40 60\n50 55\n")

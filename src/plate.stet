@@ -21,6 +21,11 @@ pub data Job {
 // The length of a cell's side, in source pixels.
 pub fn Job.pitch(self) -> screen.Pitch { @dpi / @ruling }
 
+// The printed length of this many pixels, as it's shown.
+pub fn Job.inches(self, pixels: Side) -> Text {
+  (F64(pixels) / @dpi).round_to(6).without_exponent()
+}
+
 pub data Dot { center: Point, coverage: Coverage }
 
 pub type Plate {

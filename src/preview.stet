@@ -3,6 +3,7 @@ import parallel
 import shading { Rgb, rgb, white }
 import ./dot_size
 import ./inks { Ink }
+import ./job_size
 import ./plate { Job, Plate }
 import ./ppm { Side }
 import ./screen
@@ -19,37 +20,38 @@ const bands_at_once = 16
 // `scale` is the number of preview pixels along the side of a source pixel.
 pub type Canvas { scale: Side, width: Side, height: Side }
 
-// Returns none if the preview would be too large for a PPM.
-pub fn Canvas.for_job(job: Job) -> Canvas? {
-  claim if result is not none {
-    screen.cells_stay_distinct(job.image.width, job.image.height, job.pitch())
-  }
+pub fn Canvas.for_job(job: Job) -> Canvas {
+  proved require job_size.measure(job).may_be_made()
 
-  scale = try Side.of(try (min_pixels_per_cell / job.pitch()).ceil().to_int())
-  width = try Side.of(job.image.width * scale)
-  height = try Side.of(job.image.height * scale)
+  // Any job that's within the limits has a preview that fits in a PPM.
+  claim never panics
 
-  // A cell takes six or more of the preview's pixels across the page.
-  proof enlarged_side_has_few_cells(job.image.width, job.pitch(), scale)
-
-  // It takes as many down the page.
-  proof enlarged_side_has_few_cells(job.image.height, job.pitch(), scale)
-  Canvas { scale, width, height }
+  scale = (min_pixels_per_cell / job.pitch()).ceil().to_int() else panic("a pitch isn't zero")
+  proof job_size.sides_are_short(job_size.measure(job))
+  proof enlarged_side_fits(job.image.width, job.pitch(), scale)
+  proof enlarged_side_fits(job.image.height, job.pitch(), scale)
+  Canvas { scale, width: job.image.width * scale, height: job.image.height * scale }
 }
 
-proof fn enlarged_side_has_few_cells(side: Side, pitch: screen.Pitch, scale: Side) {
-  require min_pixels_per_cell / pitch <= F64(scale), side * scale <= 0x7fff_ffff
+proof fn enlarged_side_fits(side: Side, pitch: screen.Pitch, scale: Side) {
+  require F64(side) <= 20_000.0 * pitch, F64(scale) == (min_pixels_per_cell / pitch).ceil()
 
-  claim F64(side) <= 1e9 * pitch
+  claim side * scale <= 0x7fff_ffff
 
-  enlarged = Side(side * scale)
-  prove F64(enlarged) <= 2.2e9
-  prove (F64(side) * F64(scale) - F64(enlarged)).abs() <= 1.0
-  prove F64(side) * F64(scale) <= 3e9
-  prove F64(scale) * pitch >= 5.0
-  prove F64(side) * (F64(scale) * pitch) >= 4.9 * F64(side)
-  prove F64(side) * F64(scale) * pitch >= 4.8 * F64(side)
-  prove F64(side) * F64(scale) * pitch <= 3.1e9 * pitch
+  if scale > 1 {
+    prove pitch <= 7.0
+    prove side <= 150_000
+    prove F64(scale) <= 6.0 / pitch + 1.001
+    prove F64(scale) * pitch <= 14.0
+    prove F64(side) * F64(scale) <= 300_000.0
+    enlarged = side * scale
+    prove enlarged <= 400_000_000_000_000
+    prove (F64(side) * F64(scale) - F64(enlarged)).abs() <= 1.0
+    prove F64(enlarged) <= 400_000.0
+    prove enlarged <= 500_000
+  } else {
+    prove scale == 1
+  }
 }
 
 // The usual screen colors of process inks. Colors are mixed as sRGB values, with no gamma removed,

@@ -10,7 +10,7 @@ fn plates_of(job: Job) -> List<Plate> {
 
 fn preview_of(job: Job) -> Image {
   var bytes = List<u8>()
-  write(Canvas.for_job(job) else panic("it's small"), plates_of(job), piece => bytes.extend(piece))
+  write(Canvas.for_job(job), plates_of(job), piece => bytes.extend(piece))
   ppm.decode(bytes)
 }
 

@@ -26,7 +26,7 @@ fn is_turn(cos: F64, sin: F64) -> Bool {
 }
 
 // Whether there are few enough cells along a side that rounding can't blur one into the next.
-// Every job that's small enough to have a preview is within this.
+// Every job that's small enough to be made is within this.
 pub spec fn cells_stay_distinct(width: Side, height: Side, pitch: Pitch) -> Bool {
   F64(width) <= 1e9 * pitch and F64(height) <= 1e9 * pitch
 }

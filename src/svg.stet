@@ -24,7 +24,7 @@ pub fn write<E>(plate: Plate, add: fn([u8]) fails E) {
   job = plate.job
   (width, height) = (job.image.width, job.image.height)
   add("""
-    <svg xmlns="http://www.w3.org/2000/svg" width="{inches(width, job.dpi)}" height="{inches(height, job.dpi)}" viewBox="0 0 {width} {height}">
+    <svg xmlns="http://www.w3.org/2000/svg" width="{job.inches(width)}in" height="{job.inches(height)}in" viewBox="0 0 {width} {height}">
     <title>{plate.ink.name} plate, {job.ruling} lines per inch at {plate.angle} degrees</title>
     <g fill="black">
 
@@ -45,10 +45,6 @@ pub fn write<E>(plate: Plate, add: fn([u8]) fails E) {
   }
 
   add("</g>\n</svg>\n")
-}
-
-fn inches(pixels: Int, dpi: F64) -> Text {
-  "{(F64(pixels) / dpi).round_to(6).without_exponent()}in"
 }
 
 fn circles(plate: Plate, top: F64, bottom: F64) -> Text {

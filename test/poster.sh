@@ -16,8 +16,10 @@ dots=$(grep -c '<circle' out/black.svg)
 [ "$dots" -lt $((874800 + 1890)) ]
 [ "$(wc -c < out/preview.ppm)" -eq $((17 + 5400 * 7200 * 3)) ]
 
-# A search of the whole rotated bounding box would take minutes on these.
+# Each of these is 10,000 cells long, which is the most that's allowed.
 gray_image 1000000 1
-"$PROGRAM" image.ppm --out out
+"$PROGRAM" image.ppm --out out --dpi 4500
 gray_image 1 1000000
-"$PROGRAM" image.ppm --out out
+"$PROGRAM" image.ppm --out out --dpi 4500
+gray_image 500 1
+"$PROGRAM" image.ppm --out out --dpi 1 --ruling 20

@@ -11,12 +11,20 @@ done
 
 "$PROGRAM" --help | grep -q usage
 
-# A refused job leaves the folder as it was, and one that's saved leaves just its five files.
+# A refused job leaves the folder as it was.
 cp -R jobs/first before
 printf 'P6 2 1 255\n\377\000\000' > short.ppm
 status=0
 "$PROGRAM" short.ppm --out jobs/first 2> /dev/null || status=$?
 [ "$status" = 2 ]
 diff -r before jobs/first
+
+# Nor does one make a folder.
+status=0
+"$PROGRAM" black.ppm --out new/job --dpi 1 --ruling 5001 2> /dev/null || status=$?
+[ "$status" = 2 ]
+[ ! -e new ]
+
+# A job that's saved leaves just its five files.
 "$PROGRAM" black.ppm --out jobs/first --gray-replacement 0
 [ "$(ls -A jobs/first | tr '\n' ' ')" = 'black.svg cyan.svg magenta.svg preview.ppm yellow.svg ' ]
