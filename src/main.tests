@@ -254,3 +254,20 @@ test "a job that's too large doesn't cost the folder its last job" with scenario
     expect saved_files() == first
   })
 }
+
+test "a curve with fractions in its second column is refused" with scenarios {
+  with_tool(() => {
+    write_file("gray.ppm", "P3 1 1 255 230 230 230\n")
+    write_file("percent.txt", "25 38\n50 68\n75 88\n")
+    write_file("fractions.txt", "25 0.38\n50 0.68\n75 0.88\n")
+
+    // This radius is a 6% dot's.
+    expect run_command("gray.ppm -o out --dpi 45 --dot-gain percent.txt") == CommandResult {}
+    expect radii() == ["none", "none", "none", "0.1433"]
+
+    outcome = run_command("gray.ppm -o out --dpi 45 --dot-gain fractions.txt")
+    expect radii() == ["none", "none", "none", "0.1433"]
+    expect outcome.exit_code == 2
+    expect outcome.stderr.contains("percentages")
+  })
+}
