@@ -8,6 +8,13 @@ pub type Problem = bad_line(Int) | no_measurements | no_curve(dot_gain.Problem)
 const one_percent = solid / 100
 
 pub fn parse(text: Str) -> Curve {
+  // In a curve that's accepted, each patch of 25% or more measured at least 5%.
+  claim if succeeds {
+    last Curve.through(patches) returned curve
+      and result == curve
+      and every patch in patches { patch.plate < 2500 or patch.paper >= 500 }
+  }
+
   var measurements = List<Measurement>()
 
   // A lone CR ends a line too, or a comment would run on over the next measurements.

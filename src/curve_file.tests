@@ -53,3 +53,25 @@ test "a measurement that no curve fits is named" {
   expect refusal("50 60\n50 61") == "50% has two different measurements"
   expect refusal("100 97") == "100% has to print as 100%"
 }
+
+// The percentage points that a press adds to a 50% dot. Below zero, it loses ink.
+type Gain = Int where -25 <= it <= 25
+
+test "a press's curve is accepted in percent, and refused in fractions or densities" (
+  gain: Gain,
+  is_skipped: [Bool; 9],
+) {
+  var percents = "", fractions = "", densities = ""
+  for plate in 10..=90 by 10 {
+    if is_skipped[plate / 10 - 1] and plate != 50 { continue }
+    paper = F64(plate) + F64(gain * plate * (100 - plate)) / 2500.0
+    percents.add("{plate} {paper}\n")
+    fractions.add("{plate} {paper / 100.0}\n")
+    densities.add("{plate} {-(1.0 - 0.98 * paper / 100.0).log10()}\n")
+  }
+
+  expect parse(percents).printed(5000) == 5000 + 100 * gain
+  for text in [fractions, densities] {
+    expect refusal(text) is some(message) and message.contains("percentages")
+  }
+}
