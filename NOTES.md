@@ -17,9 +17,6 @@
 - **Should a line that's thinner than a cell always print?** The spec gives each cell one pixel, so it
   needn't. With the default options, a level black line 3 pixels thick gets no dots at about a third
   of the heights that it could be at. Averaging a cell's pixels would keep it, as a tint.
-- **Should a curve that no real press has be refused?** Any that never falls is accepted. So if its
-  second column is in fractions or densities, as in `25 0.38`, `50 0.68` and `75 0.88`, nearly every
-  tint gets a dot of over 75%, with no warning. A check could also refuse a press that loses ink.
 
 ## Rules that must always hold
 
@@ -49,6 +46,9 @@
   are joined by straight lines from 0% to 100%.
 - A curve is refused if it falls, has two values for one patch, or moves 0% or 100%. So is one with
   no patch above 1%, which is probably written in fractions. A flat stretch is accepted.
+- A curve with no other fault is refused if a patch of 25% or more measured under 5%, after rounding,
+  and the smallest such patch is named. Only measured patches count, and not the lines between them.
+  A smaller patch may measure 0, and a press may lose ink.
 - A curve's file is UTF-8, and its lines may end with LF, CR LF or CR.
 - An image file holds one image, and anything after it but blanks and comments is refused.
 - A raw image is refused if its pixels could start at either of two places. That's when it has bytes

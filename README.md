@@ -29,6 +29,10 @@ The image may be plain (P3) or raw (P6), with up to 16 bits a sample. Each line 
 has a patch's percent coverage on the plate, and then what it measured on paper: `50 68` means that a
 50% dot prints as 68%. A comma may separate the two, and `#` starts a comment.
 
+Write both columns in percent. A curve is refused if a patch of 25% or more measured under 5%, which
+usually means that it's in fractions or densities. Not every curve in the wrong units can be spotted:
+`10 0.19` with `20 0.33` is accepted, and prints far too dark.
+
 A job is refused as too large if either side is over 10,000 cells, or the two multiplied are over
 25,000,000. A side's length in cells is its pixels, times the ruling, divided by the dpi, unrounded
 and whatever the angles. A job right at a limit is made, and so is 48 by 72 inches at 85 lines.
@@ -46,6 +50,8 @@ It exits with 2 for a bad option or input, and with 1 if it couldn't save.
   coverage unchanged. Short of a solid, it picks the smallest dot that the curve says prints dark
   enough, to 0.01%.
 - A curve that's accepted never falls, and passes through each of its measurements.
+- No curve is accepted in which a patch of 25% or more measured under 5%. One that's refused for that
+  has such a patch, and the smallest is the one that's reported.
 
 **Screens,** at every size, ruling and angle that the tool accepts, and allowing for rounding
 

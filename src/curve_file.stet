@@ -3,7 +3,11 @@
 import ./coverage { Coverage, solid }
 import ./dot_gain { Curve, Measurement }
 
-pub type Problem = bad_line(Int) | no_measurements | no_curve(dot_gain.Problem)
+pub type Problem =
+  | bad_line(Int)
+  | no_measurements
+  | no_curve(dot_gain.Problem)
+  | too_light(Coverage)
 
 const one_percent = solid / 100
 
@@ -13,6 +17,16 @@ pub fn parse(text: Str) -> Curve {
     last Curve.through(patches) returned curve
       and result == curve
       and every patch in patches { patch.plate < 2500 or patch.paper >= 500 }
+  }
+
+  // One that's refused for that has no other fault, and the smallest such patch is named.
+  claim if fails Problem.too_light(named) {
+    last Curve.through(patches) returned _
+      and (any patch in patches { patch.plate == named and patch.paper < 500 })
+      and named >= 2500
+      and every patch in patches {
+        if 2500 <= patch.plate < named { patch.paper >= 500 }
+      }
   }
 
   var measurements = List<Measurement>()
@@ -28,7 +42,18 @@ pub fn parse(text: Str) -> Curve {
   // A file of fractions from 0 to 1 would otherwise pass for a press with almost no gain.
   if measurements.all(each => each.plate <= one_percent) { fail Problem.no_measurements }
 
-  Curve.through(measurements) catch problem { fail Problem.no_curve(problem) }
+  curve = Curve.through(measurements) catch problem { fail Problem.no_curve(problem) }
+  if measurements.filter(is_too_light).min_by(each => each.plate) is some(smallest) {
+    fail Problem.too_light(smallest.plate)
+  }
+
+  curve
+}
+
+// No press loses this much, so it was probably measured as a fraction or a density. A smaller patch
+// may print nothing at all, since a mesh loses fine dots.
+fn is_too_light(patch: Measurement) -> Bool {
+  patch.plate >= 25 * one_percent and patch.paper < 5 * one_percent
 }
 
 fn parse_measurement(line: Str) -> Measurement? {
@@ -50,6 +75,7 @@ pub fn Problem.message(self) -> Text {
     :no_curve(:measured_twice(plate)) => "{percent_text(plate)} has two different measurements"
     :no_curve(:falls(plate)) => "{percent_text(plate)} prints lighter than a smaller dot does"
     :no_curve(:moves_an_end(plate)) => "{percent_text(plate)} has to print as {percent_text(plate)}"
+    :too_light(plate) => "{percent_text(plate)} measured under 5%: write percentages, as in 50 68"
   }
 }
 

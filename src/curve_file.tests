@@ -75,3 +75,27 @@ test "a press's curve is accepted in percent, and refused in fractions or densit
     expect refusal(text) is some(message) and message.contains("percentages")
   }
 }
+
+fn too_light(patch: Str) -> Text { "{patch} measured under 5%: write percentages, as in 50 68" }
+
+test "the smallest patch of 25% or more that measured under 5% is named" {
+  expect refusal("25 0.38\n50 0.68\n75 0.88") == too_light("25%")
+  expect refusal("75 1.1\n10 0.1\n37.5 0.4\n50 0.6") == too_light("37.5%")
+  expect refusal("99.99 0") == too_light("99.99%")
+}
+
+test "a patch is rounded before it's found too light" {
+  expect refusal(each("50 45\n25 4.99", "25 4.994", "24.996 0")) == too_light("25%")
+  expect refusal(each("25 5", "25 4.996", "24.994 0")) is none
+}
+
+test "only a patch that was measured can be too light" {
+  expect parse(each("24.99 0\n50 45", "90 5")).printed(2500) < 500
+}
+
+test "a curve with another fault is refused for that one" {
+  expect refusal("25 0.38\n50 0.68\n100 1") == "100% has to print as 100%"
+  expect refusal("25 0.38\n50 0.3") == "50% prints lighter than a smaller dot does"
+  expect refusal("25 0.38\n50 0.6\n50 0.7") == "50% has two different measurements"
+  expect refusal("25 0.38\n50") == "line 2: expected two percentages from 0 to 100, as in 50 68"
+}

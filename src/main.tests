@@ -181,6 +181,7 @@ const bad_jobs: List<(Text, Text)> = [
   ("in.ppm --dot-gain in.ppm", "line 1: expected two percentages"),
   ("in.ppm --dot-gain fractions.txt", "no measurement above 1%"),
   ("in.ppm --dot-gain falls.txt", "prints lighter than a smaller dot"),
+  ("in.ppm --dot-gain light.txt", "light.txt: 25% measured under 5%"),
   ("in.ppm --dpi 0", "--dpi"),
   ("wide.ppm --dpi 0.01 --ruling 100000", "too large"),
   ("card.ppm --dpi 0.01 --ruling 100000", "too large"),
@@ -199,6 +200,7 @@ test "bad input leaves an earlier job as it was" with scenarios {
     write_file("tall.ppm", white_image(1, 501))
     write_file("binary.txt", concat(["50 70 #", [0xff]]))
     write_file("fractions.txt", "0.5 0.68")
+    write_file("light.txt", "50 45\n25 4.99\n")
     write_file("falls.txt", "40 60\n50 55\n")
     expect run_command(first_job) == CommandResult {}
     first = saved_files()
@@ -252,6 +254,18 @@ test "a job that's too large doesn't cost the folder its last job" with scenario
     expect outcome.exit_code == 2
     expect outcome.stderr.contains("too large")
     expect saved_files() == first
+  })
+}
+
+test "a curve may lose its fine dots" with scenarios {
+  with_tool(() => {
+    write_file(
+      "card.ppm",
+      "P3 3 2 255  230 60 40  250 200 60  60 160 90  40 90 200  130 80 50  128 128 128",
+    )
+    write_file("mesh.txt", "5 0\n24.99 0\n25 5\n50 45\n")
+    expect run_command("card.ppm -o out --dpi 1 --ruling 20 --dot-gain mesh.txt")
+      == CommandResult {}
   })
 }
 
