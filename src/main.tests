@@ -285,3 +285,12 @@ test "a curve with fractions in its second column is refused" with scenarios {
     expect outcome.stderr.contains("percentages")
   })
 }
+
+test "a preview whose cells are just six pixels across isn't enlarged further" with scenarios {
+  with_tool(() => {
+    write_file("gray.ppm", "P3 1 1 255 230 230 230\n")
+    expect run_command("gray.ppm -o out --dpi 1 --ruling 161") == CommandResult {}
+    saved = read_file_bytes("out/preview.ppm") else panic("it wasn't saved")
+    expect saved[..11].utf8() == "P6\n966 966\n"
+  })
+}
