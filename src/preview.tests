@@ -46,6 +46,24 @@ test "the preview is the image's size, or a multiple of it that shows the dots" 
   expect Canvas.for_job(Job { ..job, dpi: 25 }) == Canvas { scale: 3, width: 6, height: 3 }
 }
 
+type WholeDpi = Int where 1 <= it <= 100_000
+
+test "the scale is the smallest that gives a cell six pixels, at and beside each tie" (
+  dpi: WholeDpi,
+) {
+  var job = Job { ..job_of(any_job), dpi: F64(dpi) }
+
+  // Past a scale of 30,000, even one pixel is over the size limit.
+  for tied_scale in 1..30_000 {
+    tie = tied_scale * dpi / 6
+    for ruling in max(tie - 1, 1)..=min(tie + 1, 100_000) {
+      job.ruling = F64(ruling)
+      scale = Canvas.for_job(job).scale
+      expect (scale - 1) * dpi < 6 * ruling <= scale * dpi
+    }
+  }
+}
+
 // Tests every sample against every dot, with no bands.
 fn model_pixel(plates: [Plate], dots: [List<plate.Dot>], scale: Int, x: Int, y: Int) -> Rgb {
   var total = shading.black
