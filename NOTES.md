@@ -40,8 +40,9 @@
   equal ones.
 - `--dpi` and `--ruling` are from 0.01 to 100,000, which keeps the grid's arithmetic in range. A cell
   may be smaller than a pixel.
-- The size limits are exact if the dpi and the ruling are whole numbers. With other numbers, rounding
-  may settle a tie either way. A fault in the image or the curve is reported before a job's size.
+- The size limits and the preview's scale are exact if the dpi and the ruling are whole numbers. With
+  other numbers, rounding may settle a tie either way.
+- A fault in the image or the curve is reported before a job's size.
 - One curve serves all four inks. Its measurements may come in any order, are rounded to 0.01%, and
   are joined by straight lines from 0% to 100%.
 - A curve is refused if it falls, has two values for one patch, or moves 0% or 100%. So is one with

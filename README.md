@@ -100,7 +100,7 @@ and coverage. They don't say that a run ends, or that it has enough memory or di
 - Writing the dots as circles. A script compares every circle of four jobs with a separate model.
   One is an 18 by 24 inch poster with the default options.
 - Reading options, images and curves, that good ones are accepted, the straight lines between
-  measurements, and drawing the preview.
+  measurements, the preview's scale, and drawing the preview.
 - That an input is never saved over, and that the folder's other files are left alone.
 - That a folder's five files are never from two jobs, after a kill, a power cut, a failing disk or
   two runs at once.

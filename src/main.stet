@@ -137,7 +137,6 @@ fn run(options: Options) {
   }
 
   refuse_if_too_large(job)
-  proof job_size.sides_are_short(job_size.measure(job))
   canvas = Canvas.for_job(job)
   plates = Ink.all.map(ink => Plate.new(job, ink, options.angle(ink)))
 

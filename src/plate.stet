@@ -3,6 +3,7 @@ import shading
 import ./coverage { Coverage, solid }
 import ./dot_gain { Curve }
 import ./inks { Color, Fraction, Ink }
+import ./job_size
 import ./ppm { Image, Side }
 import ./screen { Cell, Degrees, Index, Point, Screen }
 
@@ -38,11 +39,12 @@ pub type Plate {
   claim @screen.pitch == @job.dpi / @job.ruling
 
 pub fn Plate.new(job: Job, ink: Ink, angle: Degrees) -> Plate {
-  proved require screen.cells_stay_distinct(job.image.width, job.image.height, job.pitch())
+  proved require job_size.measure(job).may_be_made()
 
   claim identical(result.job, job) and result.ink == ink and result.angle == angle
   claim identical(result.screen, Screen.new(job.image.width, job.image.height, job.pitch(), angle))
 
+  proof job_size.sides_are_short(job_size.measure(job))
   Plate {
     job,
     ink,

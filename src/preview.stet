@@ -26,7 +26,10 @@ pub fn Canvas.for_job(job: Job) -> Canvas {
   // Any job that's within the limits has a preview that fits in a PPM.
   claim never panics
 
-  scale = (min_pixels_per_cell / job.pitch()).ceil().to_int() else panic("a pitch isn't zero")
+  // Dividing last keeps this exact for whole numbers. The pitch has already been rounded.
+  scale =
+    (min_pixels_per_cell * job.ruling / job.dpi).ceil().to_int() else panic("a dpi isn't zero")
+  prove (F64(scale) - 1.0) * job.pitch() <= 7.0
   proof job_size.sides_are_short(job_size.measure(job))
   proof enlarged_side_fits(job.image.width, job.pitch(), scale)
   proof enlarged_side_fits(job.image.height, job.pitch(), scale)
@@ -34,15 +37,15 @@ pub fn Canvas.for_job(job: Job) -> Canvas {
 }
 
 proof fn enlarged_side_fits(side: Side, pitch: screen.Pitch, scale: Side) {
-  require F64(side) <= 20_000.0 * pitch, F64(scale) == (min_pixels_per_cell / pitch).ceil()
+  require F64(side) <= 20_000.0 * pitch, (F64(scale) - 1.0) * pitch <= 7.0
 
   claim side * scale <= 0x7fff_ffff
 
   if scale > 1 {
-    prove pitch <= 7.0
+    prove F64(scale) >= 2.0
+    prove pitch <= 7.1
     prove side <= 150_000
-    prove F64(scale) <= 6.0 / pitch + 1.001
-    prove F64(scale) * pitch <= 14.0
+    prove F64(scale) * pitch <= 14.5
     prove F64(side) * F64(scale) <= 300_000.0
     enlarged = side * scale
     prove enlarged <= 400_000_000_000_000
