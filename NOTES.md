@@ -1,23 +1,5 @@
 # Notes
 
-## Open questions about the spec
-
-- **What happens to a cell that hangs over the page's edge?** The spec says that every cell's center
-  maps to a pixel inside the image. So a cell whose center is off the image has no dot, and the dots
-  that remain are cut at the edge. This leaves a solid's outer edge scalloped by about half a cell.
-  The other reading would give such a cell the nearest pixel.
-- **Should the other inks be scaled back up once black is taken out?** The spec says that they are
-  "reduced by the same amount", so it's a plain subtraction. Inks overlap on paper, so dark colors
-  print lighter than the image when black and the other inks share them. With the default options,
-  navy (0, 0, 128) previews as a grayish (70, 58, 108). Scaling, or less gray replacement by default,
-  would keep such colors dark.
-- **Should a run that fails keep the folder's last job?** Today that job is removed first, so a full
-  disk or Ctrl-C leaves no job, but nor can old plates pass for new ones. The other way is to draw all
-  five files before replacing any, which needs room for both jobs.
-- **Should a line that's thinner than a cell always print?** The spec gives each cell one pixel, so it
-  needn't. With the default options, a level black line 3 pixels thick gets no dots at about a third
-  of the heights that it could be at. Averaging a cell's pixels would keep it, as a tint.
-
 ## Rules that must always hold
 
 1. Every ink value lies between zero and one.
@@ -36,6 +18,12 @@
 ## Other rules that a user would notice
 
 - Inks are worked out from the image's values as they're stored, with no gamma or color profile.
+- Black comes out of the other inks by plain subtraction, and they aren't scaled back up. The default
+  gray replacement is 1.
+- A cell whose center is off the image has no dot, and the dots that remain are cut at the edge. So a
+  solid's outer edge is scalloped by about half a cell.
+- A cell samples one pixel, and doesn't average those that it covers. So a line that's thinner than a
+  cell can vanish.
 - All four screens have a cell centered on the image's middle pixel. Any angles are accepted, even
   equal ones.
 - `--dpi` and `--ruling` are from 0.01 to 100,000, which keeps the grid's arithmetic in range. A cell
@@ -56,9 +44,9 @@
   to spare and its first pixel looks like a blank or a comment, as after a header that ends in CR LF.
 - The preview is the image's size times the smallest whole number that gives a cell at least six
   pixels across. It uses the usual screen colors of process inks.
-- A run removes the five files of the folder's last job before it saves its own, so one that fails
-  may leave some missing. The new files don't keep the old ones' permissions. Runs in one folder
-  take turns.
+- A run removes the five files of the folder's last job before it saves its own, so a full disk or
+  Ctrl-C may leave some or all of them missing. The new files don't keep the old ones' permissions.
+  Runs in one folder take turns.
 - A run that's killed may leave a hidden, unfinished file in the folder. The next run removes it.
 - A link in the output folder may not lead out of it. A run is refused if it would read its image or
   its curve through one, or if one has the name of a file that it saves.

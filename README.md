@@ -16,6 +16,9 @@ The folder gets `cyan.svg`, `magenta.svg`, `yellow.svg` and `black.svg`, which a
 (black dots on a clear page) at the printed size. It also gets `preview.ppm`, which shows the four
 inks overprinted, with the dots spread as the press would spread them.
 
+Dark colors such as navy print lighter than the image, because the black dots overlap the other inks
+that they replace. A lower `--gray-replacement` helps.
+
 | Option | Default | What it sets |
 |-|-|-|
 | `--out`, `-o` | | The folder to save in |
