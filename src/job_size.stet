@@ -94,11 +94,6 @@ proof fn whole_side_is_short(side: Side, dpi: WholePerInch, ruling: WholePerInch
   require side * ruling <= 10_000 * dpi
 
   claim F64(side) * F64(ruling) / F64(dpi) <= 15_000.0
-
-  product = side * ruling
-  prove F64(product) <= 10_001.0 * F64(dpi)
-  prove (F64(side) * F64(ruling) - F64(product)).abs() <= 1.0
-  prove F64(side) * F64(ruling) <= 11_000.0 * F64(dpi)
 }
 
 proof fn side_is_short(side: Side, dpi: PerInch, ruling: PerInch) {

@@ -36,16 +36,13 @@ pub fn Canvas.for_job(job: Job) -> Canvas {
   Canvas { scale, width: job.image.width * scale, height: job.image.height * scale }
 }
 
+// A side that's enlarged at all gets at most 14 pixels for each of its cells.
 proof fn enlarged_side_fits(side: Side, pitch: screen.Pitch, scale: Side) {
   require F64(side) <= 20_000.0 * pitch, (F64(scale) - 1.0) * pitch <= 7.0
 
   claim side * scale <= 0x7fff_ffff
 
   if scale > 1 {
-    prove F64(scale) >= 2.0
-    prove pitch <= 7.1
-    prove side <= 150_000
-    prove F64(scale) * pitch <= 14.5
     prove F64(side) * F64(scale) <= 300_000.0
     enlarged = side * scale
     prove enlarged <= 400_000_000_000_000
