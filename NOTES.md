@@ -10,10 +10,17 @@
 5. Bare paper stays bare and a solid stays solid, whatever the press's dot gain.
 6. A screen has no holes and no doubled dots, at any angle.
 7. The output folder never holds plates from two different jobs.
-8. A plate's dot is the compensated value of that ink at the pixel under its center.
+8. A dot of the image is the compensated value of that ink at the pixel under its center. A dot of a
+   strip is never compensated.
 9. A job or a curve that's refused leaves the output folder as it was, and makes no folder where there
    was none.
-10. No job over a size limit is started, and none within the limits is refused for its size.
+10. No job over a size limit is started, and none within the limits is refused as too large. The
+    limits count the image alone.
+11. `--marks` and `--sheet` never change the image. Every dot keeps its size and its place in it, and
+    is still cut at its edge. No mark touches it.
+12. The four films register: they're the same size, with the image, targets and trim marks in exactly
+    the same places.
+13. The image and every mark lie whole on the film, or the job is refused.
 
 ## Other rules that a user would notice
 
@@ -30,7 +37,18 @@
   may be smaller than a pixel.
 - The size limits and the preview's scale are exact if the dpi and the ruling are whole numbers. With
   other numbers, rounding may settle a tie either way.
-- A fault in the image or the curve is reported before a job's size.
+- A fault in the image or the curve is reported before a job's size. A job that's too large is
+  reported before a ruling that's too fine for `--marks`, and that before a sheet that's too small.
+- A sheet's side is digits, and then perhaps a point and one to three more. So `13.`, `+13`, `1e1` and
+  `8.5000` are refused, and so is a capital `X` between the sides.
+- The fit on a sheet, and the sizes that are reported, are exact if the dpi is a whole number.
+  Otherwise rounding may settle a tie either way.
+- A trim mark's line is centered on the edge that it continues, and a ring's 0.25 is measured to the
+  middle of its line.
+- Each square of a strip has a dot at its middle. At a very coarse ruling a square holds too few dots
+  to show its tint, and it's drawn all the same.
+- A label gives the angle as it was typed, so 400 isn't turned into 40. A half rounds away from zero,
+  and there's no `-0`. A label that would be longer than its strip is set in smaller type.
 - One curve serves all four inks. Its measurements may come in any order, are rounded to 0.01%, and
   are joined by straight lines from 0% to 100%.
 - A curve is refused if it falls, has two values for one patch, or moves 0% or 100%. So is one with
