@@ -64,9 +64,9 @@ spec fn JobSize.fits_exactly(self, dpi: Int, ruling: Int) -> Bool {
     and (@width * ruling) * (@height * ruling) <= 25_000_000 * dpi * dpi
 }
 
-type WholePerInch = Int where 1 <= it <= 100_000
+pub type WholePerInch = Int where 1 <= it <= 100_000
 
-fn whole(rate: PerInch) -> WholePerInch? {
+pub fn whole(rate: PerInch) -> WholePerInch? {
   claim every number: WholePerInch { (result == number) == (F64(number) == rate) }
 
   number = try WholePerInch.of(try rate.to_int())

@@ -4,6 +4,7 @@ import io
 import system
 import ./curve_file
 import ./dot_gain { Curve }
+import ./film { Film }
 import ./inks { Fraction, Ink }
 import ./job_size { max_area, max_side }
 import ./output
@@ -11,6 +12,7 @@ import ./plate { Job, PerInch, Plate }
 import ./ppm { Image }
 import ./preview { Canvas }
 import ./screen { Degrees }
+import ./sheet { Sheet }
 
 // Separates a PPM image into cyan, magenta, yellow and black halftone plates. It saves
 // cyan.svg, magenta.svg, yellow.svg, black.svg and preview.ppm.
@@ -25,6 +27,7 @@ data Options {
   black_angle: Degrees = 45,       // the black screen's
   gray_replacement: Fraction = 1,  // the share of a color's gray to print in black, from 0 to 1
   dot_gain: cli.File?,             // the press's curve: lines of percent on plate and on paper
+  sheet: Sheet?,                   // center each film on a sheet of this size in inches, like 13x19
 }
 
 Options is cli.Cli {
@@ -37,7 +40,8 @@ Options is cli.Cli {
   yellow_angle as "--yellow-angle DEGREES",
   black_angle as "--black-angle DEGREES",
   gray_replacement as "--gray-replacement AMOUNT",
-  dot_gain as "--dot-gain FILE"
+  dot_gain as "--dot-gain FILE",
+  sheet as "--sheet WIDTHxHEIGHT"
 }
 
 fn Options.angle(self, ink: Ink) -> Degrees {
@@ -77,6 +81,13 @@ fn refuse_if_too_large(job: Job) {
   }
 }
 
+// Returns none if the films are just the image.
+fn lay_out_film(job: Job, options: Options) -> Film? {
+  Film.new(job_size.measure(job), try options.sheet) catch e {
+    fail Failure.bad_input("the sheet is too small: this job needs {e.needed.text()} inches")
+  }
+}
+
 fn refuse_to_replace(input: cli.File, folder: Path) {
   is_output = output.would_replace(folder, input.path()) catch e {
     fail Failure.not_saved(e.unquoted())
@@ -89,7 +100,7 @@ fn refuse_to_replace(input: cli.File, folder: Path) {
 
 fn run(options: Options) {
   // Nothing is saved until every input has been read, and is known not to be an output.
-  claim before output.save(_, _, _) {
+  claim before output.save(_, _, _, _) {
     read_image(options.image) returned _
       and refuse_to_replace(options.image, _) returned _
       and if options.dot_gain is some(file) {
@@ -101,11 +112,15 @@ fn run(options: Options) {
 
   // Only these checks stop a job, so there's no other limit on its size.
   claim if fails and output.save never called {
-    read_image failed or read_curve failed or refuse_if_too_large failed or refuse_to_replace failed
+    read_image failed
+      or read_curve failed
+      or refuse_if_too_large failed
+      or lay_out_film failed
+      or refuse_to_replace failed
   }
 
   // What's saved is a plate for each ink, made as the options say.
-  claim before output.save(_, plates, _) {
+  claim before output.save(_, plates, _, _) {
     plates.map(each => each.ink) == [:cyan, :magenta, :yellow, :black]
       and plates.map(each => each.angle)
         == [options.cyan_angle, options.magenta_angle, options.yellow_angle, options.black_angle]
@@ -117,7 +132,7 @@ fn run(options: Options) {
   }
 
   // Each is made from the image that was read, and from the curve if there is one.
-  claim before output.save(_, plates, _) {
+  claim before output.save(_, plates, _, _) {
     every each in plates {
       (any read_image(_) returned image { identical(each.job.image, image) })
         and if options.dot_gain is not none {
@@ -137,13 +152,15 @@ fn run(options: Options) {
   }
 
   refuse_if_too_large(job)
+  film = lay_out_film(job, options)
   canvas = Canvas.for_job(job)
   plates = Ink.all.map(ink => Plate.new(job, ink, options.angle(ink)))
 
   folder = options.out.path()
   refuse_to_replace(options.image, folder)
   if options.dot_gain is some(file) { refuse_to_replace(file, folder) }
-  output.save(folder, plates, canvas) catch e { fail Failure.not_saved(e.unquoted()) }
+  output.save(folder, plates, film, canvas) catch e { fail Failure.not_saved(e.unquoted()) }
+  if film is some(saved) { Console.print(saved.summary()) }
 }
 
 fn report(exit_code: u8, message: Str) -> u8 {

@@ -129,7 +129,16 @@ test "bad input is refused, and nothing is saved" with scenarios {
 
 test "a number that's out of range is refused by its option's name" with scenarios {
   with_tool(() => {
-    option = each("--ruling 0", "--dpi -3", "--gray-replacement 1.01", "--cyan-angle nan")
+    option = each(
+      "--ruling 0",
+      "--dpi -3",
+      "--gray-replacement 1.01",
+      "--cyan-angle nan",
+      "--sheet 201x19",
+      "--sheet -13x19",
+      "--sheet 13",
+    )
+
     outcome = run_command("in.ppm -o out {option}")
     expect outcome.exit_code == 2
     expect outcome.stderr.contains(option.cut(' ').0)
@@ -187,6 +196,10 @@ const bad_jobs: List<(Text, Text)> = [
   ("card.ppm --dpi 0.01 --ruling 100000", "too large"),
   ("tall.ppm --dpi 1 --ruling 20", "too large"),
   ("in.ppm --dpi 1 --ruling 5001", "too large"),
+  ("in.ppm --dpi 1 --ruling 5001 --sheet 1x1", "too large"),
+  ("tall.ppm --dpi 1 --ruling 20 --sheet 13x19", "too large"),
+  ("card.ppm --dpi 1 --sheet 2x3", "too small"),
+  ("in.ppm --sheet 13x19.0000", "--sheet"),
   ("out/preview.ppm", "saving in --out would replace it"),
 ]
 
@@ -257,12 +270,11 @@ test "a job that's too large doesn't cost the folder its last job" with scenario
   })
 }
 
+const card = "P3 3 2 255  230 60 40  250 200 60  60 160 90  40 90 200  130 80 50  128 128 128"
+
 test "a curve may lose its fine dots" with scenarios {
   with_tool(() => {
-    write_file(
-      "card.ppm",
-      "P3 3 2 255  230 60 40  250 200 60  60 160 90  40 90 200  130 80 50  128 128 128",
-    )
+    write_file("card.ppm", card)
     write_file("mesh.txt", "5 0\n24.99 0\n25 5\n50 45\n")
     expect run_command("card.ppm -o out --dpi 1 --ruling 20 --dot-gain mesh.txt")
       == CommandResult {}
@@ -292,5 +304,28 @@ test "a preview whose cells are just six pixels across isn't enlarged further" w
     expect run_command("gray.ppm -o out --dpi 1 --ruling 161") == CommandResult {}
     saved = read_file_bytes("out/preview.ppm") else panic("it wasn't saved")
     expect saved[..11].utf8() == "P6\n966 966\n"
+  })
+}
+
+// Runs a job on a 3 by 2 inch card.
+fn run_card(options: Str) -> CommandResult {
+  write_file("card.ppm", card)
+  run_command("card.ppm -o out --dpi 1 --ruling 20 {options}")
+}
+
+fn printed(line: Str) -> CommandResult { CommandResult { stdout: "{line}\n" } }
+
+test "a sheet has to hold the image, which isn't turned to fit" with scenarios {
+  with_tool(() => {
+    expect run_card("--sheet 2x3") == refusal("the sheet is too small: this job needs 3x2 inches")
+    expect run_card("--sheet 3x2") == printed("film 3x2 in, image 3x2 in")
+  })
+}
+
+test "a job that isn't saved prints no sizes" with scenarios {
+  with_tool(() => {
+    outcome = run_command("in.ppm -o press.txt --sheet 13x19")
+    expect outcome.exit_code == 1
+    expect outcome.stdout == ""
   })
 }

@@ -1,5 +1,6 @@
 // Saves a job's plates and its preview in a folder.
 import io
+import ./film { Film }
 import ./inks { Ink }
 import ./job_size
 import ./plate { Plate }
@@ -22,7 +23,7 @@ pub fn would_replace(folder: Path, file: Path) -> Bool {
 
 // A missing plate gets noticed, but one that's left from another job could go to press. So runs
 // take turns, and all of the last job's files are removed before any of this one's is saved.
-pub fn save(folder: Path, plates: [Plate], canvas: Canvas) {
+pub fn save(folder: Path, plates: [Plate], film: Film?, canvas: Canvas) {
   proved require every plate in plates { job_size.measure(plate.job).may_be_made() }
 
   claim before io.remove(_, _) { io.lock returned _ }
@@ -39,7 +40,7 @@ pub fn save(folder: Path, plates: [Plate], canvas: Canvas) {
   for name in file_names() { io.remove(path_in(folder, name)) }
 
   for plate in plates {
-    io.save_with(path_in(folder, plate_name(plate.ink)), add => svg.write(plate, add))
+    io.save_with(path_in(folder, plate_name(plate.ink)), add => svg.write(plate, film, add))
   }
 
   io.save_with(path_in(folder, preview_name), add => preview.write(canvas, plates, add))

@@ -1,11 +1,12 @@
 // Draws a plate as a film positive: black dots on a clear page, at the size that it's printed.
 import ./dot_size
+import ./film { Film, mils_per_inch }
 import ./plate { Plate }
 
 const cells_per_strip = 32.0
 
-// Passes the file to `add` a strip at a time.
-pub fn write<E>(plate: Plate, add: fn([u8]) fails E) {
+// Passes the file to `add` a strip at a time. Without a film, the page is just the image.
+pub fn write<E>(plate: Plate, film: Film?, add: fn([u8]) fails E) {
   // The strips run from the top of the page to the bottom, and each starts where the last ended.
   claim before Plate.dots_between(drawn, from, to) {
     identical(drawn, plate)
@@ -22,13 +23,8 @@ pub fn write<E>(plate: Plate, add: fn([u8]) fails E) {
   } except [add]
 
   job = plate.job
-  (width, height) = (job.image.width, job.image.height)
-  add("""
-    <svg xmlns="http://www.w3.org/2000/svg" width="{job.inches(width)}in" height="{job.inches(height)}in" viewBox="0 0 {width} {height}">
-    <title>{plate.ink.name} plate, {job.ruling} lines per inch at {plate.angle} degrees</title>
-    <g fill="black">
-
-    """)
+  height = job.image.height
+  add(if film is some(page) { film_opening(plate, page) } else { image_opening(plate) })
 
   var top = 0.0
   while top < F64(height) {
@@ -44,7 +40,39 @@ pub fn write<E>(plate: Plate, add: fn([u8]) fails E) {
     top = bottom
   }
 
-  add("</g>\n</svg>\n")
+  add(if film is none { "</g>\n</svg>\n" } else { "</g>\n</g>\n</g>\n</svg>\n" })
+}
+
+fn title(plate: Plate) -> Text {
+  "<title>{plate.ink.name} plate, {plate.job.ruling} lines per inch at {plate.angle} degrees</title>"
+}
+
+fn image_opening(plate: Plate) -> Text {
+  job = plate.job
+  (width, height) = (job.image.width, job.image.height)
+  """
+    <svg xmlns="http://www.w3.org/2000/svg" width="{job.inches(width)}in" height="{job.inches(height)}in" viewBox="0 0 {width} {height}">
+    {title(plate)}
+    <g fill="black">
+
+    """
+}
+
+// A film is drawn in mils from its center. The image's dots go in a group that counts in pixels
+// and cuts them at its edge, so that they're written just as they are without a film.
+fn film_opening(plate: Plate, film: Film) -> Text {
+  (width, height) = (film.page.width.mils, film.page.height.mils)
+  (left, top) = (-film.image.width.mils / 2.0, -film.image.height.mils / 2.0)
+  job = plate.job
+  """
+    <svg xmlns="http://www.w3.org/2000/svg" width="{width / mils_per_inch}in" height="{height / mils_per_inch}in" viewBox="0 0 {width} {height}">
+    {title(plate)}
+    <g fill="black" transform="translate({width / 2.0} {height / 2.0})">
+    <g transform="translate({left} {top}) scale({mils_per_inch / job.dpi})">
+    <clipPath id="image"><rect width="{job.image.width}" height="{job.image.height}"/></clipPath>
+    <g clip-path="url(#image)">
+
+    """
 }
 
 fn circles(plate: Plate, top: F64, bottom: F64) -> Text {

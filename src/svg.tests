@@ -1,9 +1,11 @@
+import ./job_size
 import ./plate { Job }
 import ./samples { job_of }
+import ./sheet { Sheet }
 
-fn text_of(plate: Plate) -> Text {
+fn text_of(plate: Plate, film: Film? = none) -> Text {
   var bytes = List<u8>()
-  write(plate, piece => bytes.extend(piece))
+  write(plate, film, piece => bytes.extend(piece))
   bytes.into_text() else panic("an SVG is text")
 }
 
@@ -15,6 +17,26 @@ test "a plate is a page of circles at its printed size" {
     <g fill="black">
     <circle cx="0.5000" cy="0.5000" r="0.3989"/>
     <circle cx="2.5000" cy="0.5000" r="0.7200"/>
+    </g>
+    </svg>
+
+    """
+}
+
+test "on a sheet, the same circles are centered, and cut at the image's edge" {
+  job = job_of("P3 3 1 2  1 2 2  2 2 2  0 2 2")
+  film = Film.new(job_size.measure(job), Sheet { width: 8.5, height: 11 })
+  expect text_of(Plate.new(job, :cyan, 90.0), film) == """
+    <svg xmlns="http://www.w3.org/2000/svg" width="8.5in" height="11in" viewBox="0 0 8500 11000">
+    <title>cyan plate, 10 lines per inch at 90 degrees</title>
+    <g fill="black" transform="translate(4250 5500)">
+    <g transform="translate(-150 -50) scale(100)">
+    <clipPath id="image"><rect width="3" height="1"/></clipPath>
+    <g clip-path="url(#image)">
+    <circle cx="0.5000" cy="0.5000" r="0.3989"/>
+    <circle cx="2.5000" cy="0.5000" r="0.7200"/>
+    </g>
+    </g>
     </g>
     </svg>
 
