@@ -27,6 +27,7 @@ data Options {
   black_angle: Degrees = 45,       // the black screen's
   gray_replacement: Fraction = 1,  // the share of a color's gray to print in black, from 0 to 1
   dot_gain: cli.File?,             // the press's curve: lines of percent on plate and on paper
+  marks: Bool,                     // add registration targets and trim marks
   sheet: Sheet?,                   // center each film on a sheet of this size in inches, like 13x19
 }
 
@@ -83,7 +84,9 @@ fn refuse_if_too_large(job: Job) {
 
 // Returns none if the films are just the image.
 fn lay_out_film(job: Job, options: Options) -> Film? {
-  Film.new(job_size.measure(job), try options.sheet) catch e {
+  if not options.marks and options.sheet is none { return none }
+
+  Film.new(job_size.measure(job), options.marks, options.sheet) catch e {
     fail Failure.bad_input("the sheet is too small: this job needs {e.needed.text()} inches")
   }
 }

@@ -199,6 +199,7 @@ const bad_jobs: List<(Text, Text)> = [
   ("in.ppm --dpi 1 --ruling 5001 --sheet 1x1", "too large"),
   ("tall.ppm --dpi 1 --ruling 20 --sheet 13x19", "too large"),
   ("card.ppm --dpi 1 --sheet 2x3", "too small"),
+  ("card.ppm --dpi 1 --marks --sheet 19x3.999", "6x4"),
   ("in.ppm --sheet 13x19.0000", "--sheet"),
   ("out/preview.ppm", "saving in --out would replace it"),
 ]
@@ -319,6 +320,30 @@ test "a sheet has to hold the image, which isn't turned to fit" with scenarios {
   with_tool(() => {
     expect run_card("--sheet 2x3") == refusal("the sheet is too small: this job needs 3x2 inches")
     expect run_card("--sheet 3x2") == printed("film 3x2 in, image 3x2 in")
+  })
+}
+
+test "marks work alone or on a sheet" with scenarios {
+  with_tool(() => {
+    expect run_card("--marks") == printed("film 6x4 in, image 3x2 in")
+    expect plate_text("cyan").contains(`width="6in" height="4in"`)
+    expect plate_text("cyan").count(`r="125" fill="none" stroke="black" stroke-width="15"`) == 4
+
+    expect run_card("--marks --sheet 19x3.999")
+      == refusal("the sheet is too small: this job needs 6x4 inches")
+
+    write_file("press.txt", "25 38\n50 68\n75 88\n")
+    expect run_card("--sheet 8.50x11 --marks --dot-gain press.txt --cyan-angle 22.5")
+      == printed("film 8.5x11 in, image 3x2 in")
+  })
+}
+
+test "a blank image still gets its marks" with scenarios {
+  with_tool(() => {
+    write_file("white.ppm", white_image(13, 1))
+    expect run_command("white.ppm -o out --dpi 3 --marks")
+      == printed("film 6.334x2.334 in, image 4.334x0.334 in")
+    expect plate_text(each("cyan", "magenta", "yellow", "black")).count(`r="125"`) == 4
   })
 }
 

@@ -1,6 +1,7 @@
 // Draws a plate as a film positive: black dots on a clear page, at the size that it's printed.
 import ./dot_size
 import ./film { Film, mils_per_inch }
+import ./marks_svg
 import ./plate { Plate }
 
 const cells_per_strip = 32.0
@@ -62,13 +63,14 @@ fn image_opening(plate: Plate) -> Text {
 // and cuts them at its edge, so that they're written just as they are without a film.
 fn film_opening(plate: Plate, film: Film) -> Text {
   (width, height) = (film.page.width.mils, film.page.height.mils)
-  (left, top) = (-film.image.width.mils / 2.0, -film.image.height.mils / 2.0)
+  (left, top) = (-film.half_image_width(), -film.half_image_height())
   job = plate.job
+  marks = if film.has_marks { marks_svg.draw(film) } else { "" }
   """
     <svg xmlns="http://www.w3.org/2000/svg" width="{width / mils_per_inch}in" height="{height / mils_per_inch}in" viewBox="0 0 {width} {height}">
     {title(plate)}
     <g fill="black" transform="translate({width / 2.0} {height / 2.0})">
-    <g transform="translate({left} {top}) scale({mils_per_inch / job.dpi})">
+    {marks}<g transform="translate({left} {top}) scale({mils_per_inch / job.dpi})">
     <clipPath id="image"><rect width="{job.image.width}" height="{job.image.height}"/></clipPath>
     <g clip-path="url(#image)">
 

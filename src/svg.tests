@@ -25,7 +25,7 @@ test "a plate is a page of circles at its printed size" {
 
 test "on a sheet, the same circles are centered, and cut at the image's edge" {
   job = job_of("P3 3 1 2  1 2 2  2 2 2  0 2 2")
-  film = Film.new(job_size.measure(job), Sheet { width: 8.5, height: 11 })
+  film = Film.new(job_size.measure(job), false, Sheet { width: 8.5, height: 11 })
   expect text_of(Plate.new(job, :cyan, 90.0), film) == """
     <svg xmlns="http://www.w3.org/2000/svg" width="8.5in" height="11in" viewBox="0 0 8500 11000">
     <title>cyan plate, 10 lines per inch at 90 degrees</title>

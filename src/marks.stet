@@ -1,0 +1,53 @@
+// Where a film's marks go. Positions are in mils from the film's center, and y points down.
+import vectors { vec2 }
+import ./film { Film }
+import ./screen { Point }
+
+pub const line_width = 15.0
+
+// This is measured to the middle of the ring's line.
+pub const ring_radius = 125.0
+
+const cross_arm = 200.0
+
+// These are distances out from the image's edge.
+const target_out = 550.0
+const trim_from = 100.0
+const trim_to = 300.0
+
+pub data Area { left: F64, top: F64, right: F64, bottom: F64 }
+
+// The centers of the registration targets.
+pub fn targets(film: Film) -> [Point; 4] {
+  (x, y) = (film.half_image_width() + target_out, film.half_image_height() + target_out)
+  [vec2(0.0, -y), vec2(x, 0.0), vec2(0.0, y), vec2(-x, 0.0)]
+}
+
+pub fn cross(center: Point) -> [Area; 2] {
+  [
+    level_line(center.x - cross_arm, center.x + cross_arm, center.y),
+    upright_line(center.x, center.y - cross_arm, center.y + cross_arm),
+  ]
+}
+
+pub fn trim_marks(film: Film) -> [Area; 8] {
+  (x, y) = (film.half_image_width(), film.half_image_height())
+  [
+    level_line(-x - trim_to, -x - trim_from, -y),
+    level_line(x + trim_from, x + trim_to, -y),
+    level_line(-x - trim_to, -x - trim_from, y),
+    level_line(x + trim_from, x + trim_to, y),
+    upright_line(-x, -y - trim_to, -y - trim_from),
+    upright_line(x, -y - trim_to, -y - trim_from),
+    upright_line(-x, y + trim_from, y + trim_to),
+    upright_line(x, y + trim_from, y + trim_to),
+  ]
+}
+
+fn level_line(left: F64, right: F64, y: F64) -> Area {
+  Area { left, top: y - line_width / 2.0, right, bottom: y + line_width / 2.0 }
+}
+
+fn upright_line(x: F64, top: F64, bottom: F64) -> Area {
+  Area { left: x - line_width / 2.0, top, right: x + line_width / 2.0, bottom }
+}
