@@ -13,6 +13,7 @@ import ./ppm { Image }
 import ./preview { Canvas }
 import ./screen { Degrees }
 import ./sheet { Sheet }
+import ./tints
 
 // Separates a PPM image into cyan, magenta, yellow and black halftone plates. It saves
 // cyan.svg, magenta.svg, yellow.svg, black.svg and preview.ppm.
@@ -27,7 +28,7 @@ data Options {
   black_angle: Degrees = 45,       // the black screen's
   gray_replacement: Fraction = 1,  // the share of a color's gray to print in black, from 0 to 1
   dot_gain: cli.File?,             // the press's curve: lines of percent on plate and on paper
-  marks: Bool,                     // add registration targets and trim marks
+  marks: Bool,                     // add targets, trim marks and a strip of tints
   sheet: Sheet?,                   // center each film on a sheet of this size in inches, like 13x19
 }
 
@@ -85,6 +86,9 @@ fn refuse_if_too_large(job: Job) {
 // Returns none if the films are just the image.
 fn lay_out_film(job: Job, options: Options) -> Film? {
   if not options.marks and options.sheet is none { return none }
+  if options.marks and job.ruling > tints.max_ruling {
+    fail Failure.bad_input("with --marks, --ruling can't be over {tints.max_ruling}")
+  }
 
   Film.new(job_size.measure(job), options.marks, options.sheet) catch e {
     fail Failure.bad_input("the sheet is too small: this job needs {e.needed.text()} inches")

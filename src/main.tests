@@ -200,6 +200,7 @@ const bad_jobs: List<(Text, Text)> = [
   ("tall.ppm --dpi 1 --ruling 20 --sheet 13x19", "too large"),
   ("card.ppm --dpi 1 --sheet 2x3", "too small"),
   ("card.ppm --dpi 1 --marks --sheet 19x3.999", "6x4"),
+  ("card.ppm --ruling 300.5 --marks", "with --marks, --ruling can't be over 300"),
   ("in.ppm --sheet 13x19.0000", "--sheet"),
   ("out/preview.ppm", "saving in --out would replace it"),
 ]
@@ -343,7 +344,36 @@ test "a blank image still gets its marks" with scenarios {
     write_file("white.ppm", white_image(13, 1))
     expect run_command("white.ppm -o out --dpi 3 --marks")
       == printed("film 6.334x2.334 in, image 4.334x0.334 in")
-    expect plate_text(each("cyan", "magenta", "yellow", "black")).count(`r="125"`) == 4
+    saved = plate_text(each("cyan", "magenta", "yellow", "black"))
+    expect saved.count(`r="125"`) == 4
+    expect saved.count(`clip-path="url(#square`) == 8
+  })
+}
+
+test "marks allow a ruling of 300, and a sheet alone allows more" with scenarios {
+  with_tool(() => {
+    write_file("bar.ppm", "P3 1 11 1\n" + "0 0 0\n".repeat(11))
+    expect run_command("bar.ppm -o out --dpi 10 --ruling 300 --marks --sheet 6x3.1")
+      == printed("film 6x3.1 in, image 0.1x1.1 in")
+    expect run_command("in.ppm -o out --ruling 301 --sheet 1x1")
+      == printed("film 1x1 in, image 0.004x0.004 in")
+  })
+}
+
+// A film's text before its image, which has the marks, and from there on.
+fn marks_and_image(ink: Str) -> (Text, Text) {
+  saved = plate_text(ink)
+  (marks, some(image)) = saved.cut_text(`<clipPath id="image">`) else panic("{ink} has no image")
+  (marks, image)
+}
+
+test "a curve changes the image, and never the strip" with scenarios {
+  with_tool(() => {
+    expect run_card("--marks").exit_code == 0
+    (marks, image) = marks_and_image("magenta")
+    expect run_card("--marks --dot-gain press.txt").exit_code == 0
+    expect marks_and_image("magenta").0 == marks
+    expect marks_and_image("magenta").1 != image
   })
 }
 

@@ -1,6 +1,7 @@
 // Where a film's marks go. Positions are in mils from the film's center, and y points down.
 import vectors { vec2 }
 import ./film { Film }
+import ./inks { Ink }
 import ./screen { Point }
 
 pub const line_width = 15.0
@@ -10,12 +11,22 @@ pub const ring_radius = 125.0
 
 const cross_arm = 200.0
 
+pub const square_side = 250.0
+
 // These are distances out from the image's edge.
 const target_out = 550.0
 const trim_from = 100.0
 const trim_to = 300.0
+const strip_from = 550.0
+const strip_to = 800.0
+
+// These are distances from the film's vertical center line.
+const strip_inner = 500.0
+const strip_outer = 2500.0
 
 pub data Area { left: F64, top: F64, right: F64, bottom: F64 }
+
+pub fn Area.middle(self) -> Point { vec2((@left + @right) / 2.0, (@top + @bottom) / 2.0) }
 
 // The centers of the registration targets.
 pub fn targets(film: Film) -> [Point; 4] {
@@ -42,6 +53,29 @@ pub fn trim_marks(film: Film) -> [Area; 8] {
     upright_line(-x, y + trim_from, y + trim_to),
     upright_line(x, y + trim_from, y + trim_to),
   ]
+}
+
+// One of the eight squares in an ink's strip, counted from the left.
+pub fn square(film: Film, ink: Ink, index: Int) -> Area {
+  require 0 <= index < 8
+
+  strip = own_area(film, ink, strip_from, strip_to)
+  left = strip.left + F64(index) * square_side
+  Area { ..strip, left, right: left + square_side }
+}
+
+// A band that's as long as the strip, in the ink's own corner, so that it prints in one ink.
+fn own_area(film: Film, ink: Ink, from: F64, to: F64) -> Area {
+  y = film.half_image_height()
+  (left, right) = match ink {
+    :cyan | :yellow => (-strip_outer, -strip_inner)
+    :magenta | :black => (strip_inner, strip_outer)
+  }
+
+  match ink {
+    :cyan | :magenta => Area { left, top: -y - to, right, bottom: -y - from }
+    :yellow | :black => Area { left, top: y + from, right, bottom: y + to }
+  }
 }
 
 fn level_line(left: F64, right: F64, y: F64) -> Area {

@@ -28,3 +28,21 @@ test "two trim marks continue the edges at each corner, from 0.1 to 0.3 out" {
     expect lines.has(Area { ..line, top: -line.bottom, bottom: -line.top })
   }
 }
+
+fn strip_corner(ink: Ink) -> (F64, F64) {
+  first = square(card_film(), ink, 0)
+  (first.left, first.top)
+}
+
+test "each ink's strip has a corner of its own" {
+  expect strip_corner(:cyan) == (-2500.0, -1800.0)
+  expect strip_corner(:magenta) == (500.0, -1800.0)
+  expect strip_corner(:yellow) == (-2500.0, 1550.0)
+  expect strip_corner(:black) == (500.0, 1550.0)
+}
+
+test "a strip's squares run from left to right" {
+  film = card_film()
+  expect square(film, :yellow, 1) == Area { left: -2250, top: 1550, right: -2000, bottom: 1800 }
+  expect square(film, :magenta, 7) == Area { left: 2250, top: -1800, right: 2500, bottom: -1550 }
+}

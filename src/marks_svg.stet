@@ -1,14 +1,37 @@
 // Draws a film's marks as SVG elements, in mils from the film's center.
 import ./film { Film }
 import ./marks { Area }
+import ./plate { Plate }
+import ./svg
+import ./tints
 
-pub fn draw(film: Film) -> Text {
+pub fn draw(film: Film, plate: Plate) -> Text { shared_marks(film) + strip(film, plate) }
+
+// These take no plate, so they can't differ from one ink to the next.
+fn shared_marks(film: Film) -> Text {
   var text = ""
   for line in marks.trim_marks(film) { text.add("{rectangle(line)}\n") }
   for center in marks.targets(film) {
     for line in marks.cross(center) { text.add("{rectangle(line)}\n") }
     text.add("""
       <circle cx="{center.x}" cy="{center.y}" r="{marks.ring_radius}" fill="none" stroke="black" stroke-width="{marks.line_width}"/>
+
+      """)
+  }
+
+  text
+}
+
+fn strip(film: Film, plate: Plate) -> Text {
+  ruling = plate.job.ruling
+  var text = ""
+  for index, coverage in tints.coverages {
+    square = marks.square(film, plate.ink, index)
+    dots = tints.dots(square.middle(), coverage, ruling, plate.angle)
+    text.add("""
+      <clipPath id="square{index}">{rectangle(square)}</clipPath>
+      <g clip-path="url(#square{index})">
+      {svg.circles(dots, tints.pitch(ruling))}</g>
 
       """)
   }

@@ -2,7 +2,7 @@
 import ./dot_size
 import ./film { Film, mils_per_inch }
 import ./marks_svg
-import ./plate { Plate }
+import ./plate { Dot, Plate }
 
 const cells_per_strip = 32.0
 
@@ -37,7 +37,7 @@ pub fn write<E>(plate: Plate, film: Film?, add: fn([u8]) fails E) {
     }
 
     bottom = min(top + cells_per_strip * job.pitch(), F64(height))
-    add(circles(plate, top, bottom))
+    add(circles(plate.dots_between(top, bottom), job.pitch()))
     top = bottom
   }
 
@@ -65,7 +65,7 @@ fn film_opening(plate: Plate, film: Film) -> Text {
   (width, height) = (film.page.width.mils, film.page.height.mils)
   (left, top) = (-film.half_image_width(), -film.half_image_height())
   job = plate.job
-  marks = if film.has_marks { marks_svg.draw(film) } else { "" }
+  marks = if film.has_marks { marks_svg.draw(film, plate) } else { "" }
   """
     <svg xmlns="http://www.w3.org/2000/svg" width="{width / mils_per_inch}in" height="{height / mils_per_inch}in" viewBox="0 0 {width} {height}">
     {title(plate)}
@@ -77,11 +77,11 @@ fn film_opening(plate: Plate, film: Film) -> Text {
     """
 }
 
-fn circles(plate: Plate, top: F64, bottom: F64) -> Text {
-  pitch = plate.job.pitch()
+// `pitch` is the length of a cell's side, in the same units as the dots' centers.
+pub fn circles(dots: [Dot], pitch: F64) -> Text {
   places = decimal_places(pitch)
   var text = ""
-  for dot in plate.dots_between(top, bottom) {
+  for dot in dots {
     x = dot.center.x.to_fixed(places)
     y = dot.center.y.to_fixed(places)
     radius = (dot_size.radius(dot.coverage) * pitch).to_fixed(places)
