@@ -28,7 +28,7 @@ data Options {
   black_angle: Degrees = 45,       // the black screen's
   gray_replacement: Fraction = 1,  // the share of a color's gray to print in black, from 0 to 1
   dot_gain: cli.File?,             // the press's curve: lines of percent on plate and on paper
-  marks: Bool,                     // add targets, trim marks and a strip of tints
+  marks: Bool,                     // add targets, trim marks, a strip of tints and a label
   sheet: Sheet?,                   // center each film on a sheet of this size in inches, like 13x19
 }
 

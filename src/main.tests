@@ -336,6 +336,8 @@ test "marks work alone or on a sheet" with scenarios {
     write_file("press.txt", "25 38\n50 68\n75 88\n")
     expect run_card("--sheet 8.50x11 --marks --dot-gain press.txt --cyan-angle 22.5")
       == printed("film 8.5x11 in, image 3x2 in")
+    expect plate_text("cyan").contains(">cyan 20 lpi 22.5 deg</text>")
+    expect plate_text("magenta").contains(">magenta 20 lpi 75 deg</text>")
   })
 }
 
@@ -347,6 +349,7 @@ test "a blank image still gets its marks" with scenarios {
     saved = plate_text(each("cyan", "magenta", "yellow", "black"))
     expect saved.count(`r="125"`) == 4
     expect saved.count(`clip-path="url(#square`) == 8
+    expect saved.count("</text>") == 1
   })
 }
 

@@ -17,6 +17,8 @@ pub const square_side = 250.0
 const target_out = 550.0
 const trim_from = 100.0
 const trim_to = 300.0
+const label_from = 350.0
+const label_to = 500.0
 const strip_from = 550.0
 const strip_to = 800.0
 
@@ -63,6 +65,8 @@ pub fn square(film: Film, ink: Ink, index: Int) -> Area {
   left = strip.left + F64(index) * square_side
   Area { ..strip, left, right: left + square_side }
 }
+
+pub fn label_area(film: Film, ink: Ink) -> Area { own_area(film, ink, label_from, label_to) }
 
 // A band that's as long as the strip, in the ink's own corner, so that it prints in one ink.
 fn own_area(film: Film, ink: Ink, from: F64, to: F64) -> Area {

@@ -46,3 +46,9 @@ test "a strip's squares run from left to right" {
   expect square(film, :yellow, 1) == Area { left: -2250, top: 1550, right: -2000, bottom: 1800 }
   expect square(film, :magenta, 7) == Area { left: 2250, top: -1800, right: 2500, bottom: -1550 }
 }
+
+test "a label is between its strip and the image" {
+  film = card_film()
+  expect label_area(film, :cyan) == Area { left: -2500, top: -1500, right: -500, bottom: -1350 }
+  expect label_area(film, :black) == Area { left: 500, top: 1350, right: 2500, bottom: 1500 }
+}

@@ -1,11 +1,14 @@
 // Draws a film's marks as SVG elements, in mils from the film's center.
 import ./film { Film }
+import ./label
 import ./marks { Area }
 import ./plate { Plate }
 import ./svg
 import ./tints
 
-pub fn draw(film: Film, plate: Plate) -> Text { shared_marks(film) + strip(film, plate) }
+pub fn draw(film: Film, plate: Plate) -> Text {
+  shared_marks(film) + strip(film, plate) + plate_label(film, plate)
+}
 
 // These take no plate, so they can't differ from one ink to the next.
 fn shared_marks(film: Film) -> Text {
@@ -37,6 +40,16 @@ fn strip(film: Film, plate: Plate) -> Text {
   }
 
   text
+}
+
+fn plate_label(film: Film, plate: Plate) -> Text {
+  area = marks.label_area(film, plate.ink)
+  words = label.text(plate.ink, plate.job.ruling, plate.angle)
+  size = label.font_size(words, area.right - area.left)
+  """
+    <text x="{area.middle().x}" y="{area.bottom - label.room_below_baseline}" text-anchor="middle" font-family="monospace" font-size="{size}">{words}</text>
+
+    """
 }
 
 fn rectangle(area: Area) -> Text {
