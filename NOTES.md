@@ -45,8 +45,8 @@
   Otherwise rounding may settle a tie either way.
 - A trim mark's line is centered on the edge that it continues, and a ring's 0.25 is measured to the
   middle of its line.
-- Each square of a strip has a dot at its middle. At a very coarse ruling a square holds too few dots
-  to show its tint, and it's drawn all the same.
+- Each square of a strip has a screen of its own, so rows don't line up from one square to the next.
+  At a very coarse ruling a square holds too few dots to show its tint, and it's drawn all the same.
 - A label gives the angle as it was typed, so 400 isn't turned into 40. A half rounds away from zero,
   and there's no `-0`. A label that would be longer than its strip is set in smaller type.
 - One curve serves all four inks. Its measurements may come in any order, are rounded to 0.01%, and

@@ -20,12 +20,16 @@ pub fn pitch(ruling: PerInch) -> Pitch { mils_per_inch / ruling }
 // Returns every dot that could reach into the square around `middle`. Some are centered outside
 // it, so that its tint has a straight edge once they're cut.
 pub fn dots(middle: Point, coverage: Coverage, ruling: PerInch, angle: Degrees) -> List<Dot> {
-  reach = (square_side / 2.0 + dot_size.solid_radius * pitch(ruling)).ceil().to_int()
+  // A square seldom holds a whole number of rows. With a dot at its middle, the part rows on
+  // opposite sides would err the same way, by two points at the default ruling. This evens them
+  // out.
+  shift = pitch(ruling) / 4.0
+  reach = (square_side / 2.0 + shift + dot_size.solid_radius * pitch(ruling)).ceil().to_int()
     else panic("a ruling isn't zero")
 
   // The screen's pixels are mils, and it has a cell on its middle one.
   side = 2 * reach + 1
-  corner = middle - vec2(F64(side) / 2.0, F64(side) / 2.0)
+  corner = middle + vec2(shift, shift) - vec2(F64(side), F64(side)) / 2.0
   cells = Screen.new(side, side, pitch(ruling), angle).cells_between(0.0, F64(side))
   cells.map(cell => Dot { center: corner + cell.center, coverage })
 }

@@ -20,15 +20,21 @@ test "a solid square has no gaps along its edges" {
 }
 
 test "a square's dots cover its tint" {
-  points = List.filled_by(125 * 125, i => vec2(F64(i % 125 - 62) * 2.0, F64(i / 125 - 62) * 2.0))
+  // The points are staggered, so that they don't line up with a level screen.
+  points = List.filled_by(10_946, i => {
+    vec2(F64(i) + 0.5, F64(i * 6765 % 10_946) + 0.5) * (250.0 / 10_946.0) - vec2(125.0, 125.0)
+  })
+
   square = each(0..8)
   percent = [5.0, 10.0, 25.0, 50.0, 75.0, 90.0, 95.0, 100.0][square]
-  expect (100.0 * inked_share(points, coverages[square], 45, 15.0)).is_near(percent, 0.5)
+  found = inked_share(points, coverages[square], 45, each(15.0, 0.0, 45.0))
+  expect (100.0 * found).is_near(percent, 0.5)
 }
 
-test "a square has a dot at its middle, and the next is a cell away at the plate's angle" {
+test "a square's dots are a cell apart, at the plate's angle" {
   found = dots(middle, 5000, 20, 30.0)
+  first = middle + vec2(12.5, 12.5)
   for offset in [vec2(0.0, 0.0), vec2(43.301, -25.0), vec2(25.0, 43.301)] {
-    expect found.count(dot => (dot.center - middle - offset).length() < 0.001) == 1
+    expect found.count(dot => (dot.center - first - offset).length() < 0.001) == 1
   }
 }
