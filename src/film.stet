@@ -19,14 +19,33 @@ fn Length.of_inches(inches: Inches) -> Length {
 }
 
 fn Length.of_pixels(pixels: Side, dpi: PerInch) -> Length {
+  // The bounds are a little over the widest image at the lowest dpi.
+  claim result.mils == F64(pixels) * 1000.0 / dpi and 0.0 < result.mils <= 3e14
+  claim 0 <= result.rounded_up.units <= 400_000_000_000_000
+  claim if result.rounded_up <= 200 { result.mils <= F64(result.rounded_up.units) + 1e-6 }
+
+  // It's rounded up to the shortest length that it fits in. Margins can leave less than no room.
+  claim every room in -2000..400_000_000_000_000 {
+    (result.rounded_up.units <= room) == side_fits(pixels, dpi, room)
+  }
+
   mils = F64(pixels) * mils_per_inch / dpi
   rounded_up = if job_size.whole(dpi) is some(whole_dpi) {
     (pixels * 1000).ceil_div(whole_dpi)
   } else {
-    mils.ceil().to_int() else panic("a dpi isn't zero")
+    round_up(mils)
   }
 
   Length { mils, rounded_up: Inches.units(rounded_up) }
+}
+
+fn round_up(mils: F64) -> Int {
+  proved require 0.0 < mils <= 3e14
+
+  claim 0 <= result <= 400_000_000_000_000 and mils <= F64(result)
+  claim every room in -2000..400_000_000_000_000 { (result <= room) == (mils.ceil() <= F64(room)) }
+
+  mils.ceil().to_int() else panic("a length is finite")
 }
 
 fn Length.plus(self, more: Inches) -> Length {
@@ -56,10 +75,56 @@ pub type Film {
   pub readonly image: Extent,
   pub readonly has_marks: Bool,
 }
+  claim 0.0 < @image.width.mils <= 3e14 and 0.0 < @image.height.mils <= 3e14
+
+  // The image is whole on the page, to a billionth of an inch.
+  claim @image.width.mils <= @page.width.mils + 1e-6
+  claim @image.height.mils <= @page.height.mils + 1e-6
+
+  // There's room for the marks. A mil is left for rounding.
+  claim if @has_marks {
+    @page.width.mils >= max(@image.width.mils + 1999.0, 5999.0)
+      and @page.height.mils >= @image.height.mils + 1999.0
+  }
 
 pub data TooSmall { needed: Extent }
 
+// Whether this many pixels fit in this many mils. It's exact if the dpi is a whole number.
+pub spec fn side_fits(pixels: Side, dpi: PerInch, mils: Int) -> Bool {
+  if job_size.whole(dpi) is some(whole_dpi) {
+    pixels * 1000 <= mils * whole_dpi
+  } else {
+    (F64(pixels) * 1000.0 / dpi).ceil() <= F64(mils)
+  }
+}
+
+pub spec fn is_large_enough(sheet: Sheet, size: JobSize, has_marks: Bool) -> Bool {
+  margins = if has_marks { 2000 } else { 0 }
+  side_fits(size.width, size.dpi, sheet.width.units - margins)
+    and side_fits(size.height, size.dpi, sheet.height.units - margins)
+    and if has_marks { sheet.width >= 6 }
+}
+
 pub fn Film.new(size: JobSize, has_marks: Bool, sheet: Sheet?) -> Film {
+  claim fails == (sheet is some(given) and not is_large_enough(given, size, has_marks))
+
+  // The image is never scaled or turned.
+  claim if succeeds {
+    result.has_marks == has_marks
+      and result.image.width.mils == F64(size.width) * 1000.0 / size.dpi
+      and result.image.height.mils == F64(size.height) * 1000.0 / size.dpi
+  }
+
+  claim if succeeds and sheet is some(given) {
+    result.page.width.mils == F64(given.width.units)
+      and result.page.height.mils == F64(given.height.units)
+  }
+
+  claim if succeeds and sheet is none and has_marks {
+    result.page.width.mils == max(result.image.width.mils + 2000.0, 6000.0)
+      and result.page.height.mils == result.image.height.mils + 2000.0
+  }
+
   image = Extent {
     width: Length.of_pixels(size.width, size.dpi),
     height: Length.of_pixels(size.height, size.dpi),

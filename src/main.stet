@@ -85,6 +85,24 @@ fn refuse_if_too_large(job: Job) {
 
 // Returns none if the films are just the image.
 fn lay_out_film(job: Job, options: Options) -> Film? {
+  spec size = job_size.measure(job)
+  claim fails
+    == ((options.marks and job.ruling > 300.0)
+      or (options.sheet is some(given) and not film.is_large_enough(given, size, options.marks)))
+
+  claim if succeeds {
+    (result is none) == (not options.marks and options.sheet is none)
+  }
+
+  claim if succeeds and result is some(made) {
+    any Film.new(measured, has_marks, given) returned laid_out {
+      identical(measured, size)
+        and has_marks == options.marks
+        and given == options.sheet
+        and identical(made, laid_out)
+    }
+  }
+
   if not options.marks and options.sheet is none { return none }
   if options.marks and job.ruling > tints.max_ruling {
     fail Failure.bad_input("with --marks, --ruling can't be over {tints.max_ruling}")
@@ -147,6 +165,15 @@ fn run(options: Options) {
         } else {
           each.job.curve == Curve.without_gain()
         }
+    }
+  }
+
+  // They're drawn on the film that was laid out for them.
+  claim before output.save(_, plates, drawn_on, _) {
+    any lay_out_film(laid_out_job, given) returned laid_out {
+      identical(given, options)
+        and identical(drawn_on, laid_out)
+        and every each in plates { identical(each.job, laid_out_job) }
     }
   }
 

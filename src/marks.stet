@@ -89,3 +89,82 @@ fn level_line(left: F64, right: F64, y: F64) -> Area {
 fn upright_line(x: F64, top: F64, bottom: F64) -> Area {
   Area { left: x - line_width / 2.0, top, right: x + line_width / 2.0, bottom }
 }
+
+// They're at least 0.05 of an inch apart.
+spec fn are_apart(a: Area, b: Area) -> Bool {
+  a.right + 50.0 <= b.left
+    or b.right + 50.0 <= a.left
+    or a.bottom + 50.0 <= b.top
+    or b.bottom + 50.0 <= a.top
+}
+
+// It's whole on the film, and clear of the image.
+spec fn is_in_margin(area: Area, film: Film) -> Bool {
+  (width, height) = (film.image.width.mils, film.image.height.mils)
+  image = Area { left: -width / 2.0, top: -height / 2.0, right: width / 2.0, bottom: height / 2.0 }
+  are_apart(area, image)
+    and -film.page.width.mils / 2.0 <= area.left < area.right <= film.page.width.mils / 2.0
+    and -film.page.height.mils / 2.0 <= area.top < area.bottom <= film.page.height.mils / 2.0
+}
+
+spec fn ring_area(center: Point) -> Area {
+  reach = ring_radius + line_width / 2.0
+  Area {
+    left: center.x - reach,
+    top: center.y - reach,
+    right: center.x + reach,
+    bottom: center.y + reach,
+  }
+}
+
+pub proof fn trim_marks_are_in_margin(film: Film) {
+  require film.has_marks
+
+  claim every line in trim_marks(film) { is_in_margin(line, film) }
+
+  (x, y) = (film.half_image_width(), film.half_image_height())
+  level_pair_is_in_margin(film, -y)
+  level_pair_is_in_margin(film, y)
+  upright_pair_is_in_margin(film, -x)
+  upright_pair_is_in_margin(film, x)
+}
+
+proof fn level_pair_is_in_margin(film: Film, y: F64) {
+  require film.has_marks, -film.half_image_height() <= y <= film.half_image_height()
+
+  spec x = film.half_image_width()
+  claim is_in_margin(level_line(-x - trim_to, -x - trim_from, y), film)
+  claim is_in_margin(level_line(x + trim_from, x + trim_to, y), film)
+}
+
+proof fn upright_pair_is_in_margin(film: Film, x: F64) {
+  require film.has_marks, -film.half_image_width() <= x <= film.half_image_width()
+
+  spec y = film.half_image_height()
+  claim is_in_margin(upright_line(x, -y - trim_to, -y - trim_from), film)
+  claim is_in_margin(upright_line(x, y + trim_from, y + trim_to), film)
+}
+
+spec fn target_is_in_margin(center: Point, film: Film) -> Bool {
+  is_in_margin(ring_area(center), film)
+    and is_in_margin(cross(center)[0], film)
+    and is_in_margin(cross(center)[1], film)
+}
+
+pub proof fn targets_are_in_margin(film: Film) {
+  require film.has_marks
+
+  claim every center in targets(film) { target_is_in_margin(center, film) }
+
+  prove target_is_in_margin(targets(film)[0], film)
+  prove target_is_in_margin(targets(film)[1], film)
+  prove target_is_in_margin(targets(film)[2], film)
+  prove target_is_in_margin(targets(film)[3], film)
+}
+
+pub proof fn own_marks_are_in_margin(film: Film, ink: Ink) {
+  require film.has_marks
+
+  claim is_in_margin(label_area(film, ink), film)
+  claim every index in 0..8 { is_in_margin(square(film, ink, index), film) }
+}

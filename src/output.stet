@@ -32,6 +32,9 @@ pub fn save(folder: Path, plates: [Plate], film: Film?, canvas: Canvas) {
       and every name in file_names() { io.remove(path_in(folder, name), true) returned _ }
   }
 
+  // The films register, since they're all drawn on the same one.
+  claim before svg.write(_, drawn_on, _) { identical(drawn_on, film) }
+
   // So `file_names` can't leave out a file that a job saves.
   claim before io.save_with(saved, _, _) { io.remove(saved, true) returned _ }
 
