@@ -22,3 +22,8 @@ separate 10000 2500 --dpi 85 --ruling 85 --black-angle 0
 separate 14400 21600 --ruling 85 --gray-replacement 0.5
 head -n 1 "$folder/cyan.svg" | grep -q 'width="48in" height="72in"'
 [ "$(wc -c < "$folder/preview.ppm")" -eq $((19 + 28800 * 43200 * 3)) ]
+
+# The limits count the image alone, so a job at both can have marks and the largest sheet too.
+[ "$(separate 10000 2500 --dpi 300 --ruling 300 --black-angle 0 --marks --sheet 200x200)" \
+  = 'film 200x200 in, image 33.334x8.334 in' ]
+[ "$(sed -n '/id="image"/,$p' "$folder/black.svg" | grep -c '<circle')" -eq 25000000 ]

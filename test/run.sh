@@ -25,6 +25,11 @@ status=0
 [ "$status" = 2 ]
 [ ! -e new ]
 
+status=0
+"$PROGRAM" black.ppm --out new/job --marks --sheet 5.999x19 2> /dev/null || status=$?
+[ "$status" = 2 ]
+[ ! -e new ]
+
 # A job that's saved leaves just its five files.
 "$PROGRAM" black.ppm --out jobs/first --gray-replacement 0
 [ "$(ls -A jobs/first | tr '\n' ' ')" = 'black.svg cyan.svg magenta.svg preview.ppm yellow.svg ' ]
