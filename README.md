@@ -27,6 +27,8 @@ that they replace. A lower `--gray-replacement` helps.
 | `--cyan-angle`, `--magenta-angle`, `--yellow-angle`, `--black-angle` | 15, 75, 0, 45 | Each screen's angle, in degrees counterclockwise |
 | `--gray-replacement` | 1 | The share of a color's common gray that's printed in black, from 0 to 1 |
 | `--dot-gain` | no gain | A file with the press's curve |
+| `--marks` | off | Adds targets, trim marks, a strip of tints and a label to each film |
+| `--sheet` | none | Centers each film on a sheet of this size in inches, like `13x19` |
 
 The image may be plain (P3) or raw (P6), with up to 16 bits a sample. Each line of the curve's file
 has a patch's percent coverage on the plate, and then what it measured on paper: `50 68` means that a
@@ -41,6 +43,54 @@ A job is refused as too large if either side is over 10,000 cells, or the two mu
 and whatever the angles. A job right at a limit is made, and so is 48 by 72 inches at 85 lines.
 
 It exits with 2 for a bad option or input, and with 1 if it couldn't save.
+
+## Marks and sheets
+
+The two options work alone or together. Neither changes the image or the preview.
+
+    tmp/main card.ppm --out tmp/card --dpi 1 --ruling 20 --marks
+    film 6x4 in, image 3x2 in
+
+    tmp/main card.ppm --out tmp/card --dpi 1 --ruling 20 --marks --sheet 8.5x11
+    film 8.5x11 in, image 3x2 in
+
+That line is printed once the job is saved. Its sizes are rounded up to 0.001, and the films aren't.
+
+`--marks` adds an inch on every side, and widens the film to 6 inches if it's narrower. It needs a
+`--ruling` of 300 or less. Every film gets these, even if its plate has no dots:
+
+| Mark | Inches out from the image | Where |
+|-|-|-|
+| Two trim marks | 0.1 to 0.3 | At each corner |
+| A registration target, 0.4 across | 0.55 to its center | At the middle of each side |
+| A label, like `cyan 45 lpi 22.5 deg` | 0.35 to 0.5 | Between the strip and the image |
+| A strip of eight tints | 0.55 to 0.8 | Cyan above left, magenta above right, yellow below left, black below right |
+
+`--sheet 13x19` makes each film 13 inches wide and 19 tall, with the image and any marks in the
+center. Each side is a plain number from 1 to 200, with at most three decimals. Nothing is scaled or
+turned, so a job that doesn't fit is refused as too small, with the size that it needs. An exact fit
+is made. The limits on a job's size count the image alone.
+
+### Making a curve from the strip
+
+A strip's squares are 5, 10, 25, 50, 75, 90, 95 and 100%, from left to right. They have the plate's
+ruling and angle and are never compensated, so any job's strip will do, with or without `--dot-gain`.
+
+1. Print a job with `--marks`, using the ruling, screen, ink and paper that the curve is for.
+2. Choose one ink's strip, since one curve serves all four. Measure each square's dot area in
+   percent, with bare paper as 0 and the last square as 100.
+3. Write a line for each square, with its tint and then what it measured:
+
+       5 9
+       10 17
+       25 38
+       50 68
+       75 88
+       90 96
+       95 98
+       100 100
+
+4. Pass that file as `--dot-gain` from then on.
 
 ## What's proved
 
@@ -63,7 +113,7 @@ It exits with 2 for a bad option or input, and with 1 if it couldn't save.
 - No two cells are closer than 0.99 of a cell, and no point of the page is farther than 0.715 of a
   cell from a center. Near an edge, that center may be off the image, and so have no dot.
 
-**Plates**
+**Plates,** within the image
 
 - A dot's coverage is the compensated value of the plate's ink at the pixel under its center. Every
   cell where that's above zero has one dot, and there are no other dots.
@@ -72,13 +122,23 @@ It exits with 2 for a bad option or input, and with 1 if it couldn't save.
   under no center isn't printed, so a line that's thinner than a cell can vanish.
 - A job has one plate for each ink, made from the image and the curve that were read, with the given
   dpi, ruling and gray replacement, and that ink's angle.
-- An SVG is drawn from strips that cover the page from top to bottom, with no gap or overlap.
+- An SVG is drawn in bands that cover the image from top to bottom, with no gap or overlap.
 
 **Size**
 
-- No job over a limit is started, and none within the limits is refused for its size. That's exact if
+- No job over a limit is started, and none within the limits is refused as too large. That's exact if
   the dpi and the ruling are whole numbers, and otherwise to a part in a trillion.
 - Every job within the limits has a preview whose width and height fit in a PPM.
+
+**Marks and sheets**
+
+- A job is refused for its sheet just when the image, with the marks' margin if there is one, doesn't
+  fit. That's exact if the dpi is a whole number. With `--marks`, a ruling is refused just when it's
+  over 300.
+- A film is laid out at the sheet's size, or else with the marks' margin, and the image at its
+  printed size. All four plates are drawn on that one layout.
+- The image fits on the film, to a billionth of an inch. The places for the targets, the trim marks,
+  the squares and the label are whole on the film, and clear of the image.
 
 **The folder**
 
@@ -87,7 +147,8 @@ It exits with 2 for a bad option or input, and with 1 if it couldn't save.
 - No file is saved until the last job's have been removed.
 
 These proofs start at the samples and the measurements that were read, and stop at each dot's center
-and coverage. They don't say that a run ends, or that it has enough memory or disk.
+and coverage, and at each mark's place. They don't say that a run ends, or that it has enough memory
+or disk.
 
 ## What's checked as it runs
 
@@ -102,6 +163,11 @@ and coverage. They don't say that a run ends, or that it has enough memory or di
 - That a dot's area matches its coverage, and that each step up in coverage gives a larger dot.
 - Writing the dots as circles. A script compares every circle of four jobs with a separate model.
   One is an 18 by 24 inch poster with the default options.
+- Writing the films: that the image is centered, with the same dots, and cut at its edge; that the
+  marks are where they should be, and register; and that each square is filled to its edges with
+  uncompensated dots. A script measures jobs of many sizes against a separate model.
+- The label's words, the sizes that are printed, and that a label fits its place. That last supposes
+  an ordinary monospace font, which the program that opens the SVG supplies.
 - Reading options, images and curves, that good ones are accepted, the straight lines between
   measurements, the preview's scale, and drawing the preview.
 - That an input is never saved over, and that the folder's other files are left alone.
