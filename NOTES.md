@@ -1,17 +1,26 @@
 # Notes
 
+## Open questions about the spec
+
+- **Should `--max-dot` cut a solid too?** The ticket says that a dot that's over it is cut down to it,
+  and doesn't mention solids. Rule 5 says that a solid stays solid, so it does: with `--max-dot 85`,
+  99% ink gets an 85% dot and 100% ink is still solid. That keeps black type and flat colors whole,
+  but a photograph's shadows jump from 85% to solid where they reach pure black. Cutting solids would
+  screen them all, type included, and rule 5 would have to change.
+
 ## Rules that must always hold
 
 1. Every ink value lies between zero and one.
 2. Black is never more than the darkest common part of the color, and cyan, magenta and yellow each
    lose just what black takes over.
 3. The center of each cell maps back to exactly one source pixel, and that pixel is inside the image.
-4. Asking for more ink never gives a smaller dot, whatever the press's dot gain.
+4. Asking for more ink never gives a smaller dot, whatever the press's dot gain and the dot limits.
 5. Bare paper stays bare and a solid stays solid, whatever the press's dot gain.
 6. A screen has no holes and no doubled dots, at any angle.
 7. The output folder never holds plates from two different jobs.
-8. A dot of the image is the compensated value of that ink at the pixel under its center. A dot of a
-   strip is never compensated.
+8. A dot of the image is the compensated value of that ink at the pixel under its center, held to
+   `--min-dot` and `--max-dot` unless the ink is solid. A dot of a strip is never compensated or
+   limited.
 9. A job or a curve that's refused leaves the output folder as it was, and makes no folder where there
    was none.
 10. No job over a size limit is started, and none within the limits is refused as too large. The
@@ -21,6 +30,8 @@
 12. The four films register: they're the same size, with the image, targets and trim marks in exactly
     the same places.
 13. The image and every mark lie whole on the film, or the job is refused.
+14. The dot limits move no dot, and change no mark, no strip and no dot that's within them. At their
+    defaults they change nothing.
 
 ## Other rules that a user would notice
 
@@ -41,6 +52,10 @@
   reported before a ruling that's too fine for `--marks`, and that before a sheet that's too small.
 - A sheet's side is digits, and then perhaps a point and one to three more. So `13.`, `+13`, `1e1` and
   `8.5000` are refused, and so is a capital `X` between the sides.
+- A dot limit is written the same way, with one or two decimals. So `.5`, `5%` and `5.120` are refused.
+- An ink value and its compensated dot are each rounded to 0.01% before the limits apply. An ink is
+  solid if its value rounds to 100%. A lighter one is cut to `--max-dot` even if the curve gives it a
+  100% dot.
 - The fit on a sheet, and the sizes that are reported, are exact if the dpi is a whole number.
   Otherwise rounding may settle a tie either way.
 - A trim mark's line is centered on the edge that it continues, and a ring's 0.25 is measured to the
