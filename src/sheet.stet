@@ -1,4 +1,5 @@
 // A sheet of film's size, as it's typed and shown: inches across, an x, and inches down.
+import ./plain_number
 
 // A length to a thousandth of an inch. Its `units` are mils.
 pub type Inches = Decimal(3)
@@ -18,17 +19,7 @@ pub Sheet is Shown, FromText {
   }
 }
 
-// A Decimal would also take a sign, an exponent, a bare point or a fourth decimal of 0.
-fn read_side(text: Str) -> SheetSide? {
-  (whole, decimals) = text.cut('.')
-  if not is_digits(whole) { return none }
-  if decimals is some(digits) and not (is_digits(digits) and digits.size <= 3) { return none }
-  SheetSide.of(try Inches.read(text))
-}
-
-fn is_digits(text: Str) -> Bool {
-  not text.is_empty() and text.bytes.all(byte => byte.is_digit())
-}
+fn read_side(text: Str) -> SheetSide? { SheetSide.of(try plain_number.read<Inches>(text)) }
 
 pub fn show_size(width: Inches, height: Inches) -> Text {
   "{width.text().without_trailing_zeros()}x{height.text().without_trailing_zeros()}"
