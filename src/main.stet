@@ -4,6 +4,7 @@ import io
 import system
 import ./curve_file
 import ./dot_gain { Curve }
+import ./dot_limits
 import ./film { Film }
 import ./inks { Fraction, Ink }
 import ./job_size { max_area, max_side }
@@ -183,6 +184,7 @@ fn run(options: Options) {
     ruling: options.ruling,
     gray_replacement: options.gray_replacement,
     curve: if options.dot_gain is some(file) { read_curve(file) } else { Curve.without_gain() },
+    dot_limits: dot_limits.unlimited,
   }
 
   refuse_if_too_large(job)

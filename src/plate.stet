@@ -2,6 +2,7 @@
 import shading
 import ./coverage { Coverage, solid }
 import ./dot_gain { Curve }
+import ./dot_limits { DotLimits }
 import ./inks { Color, Fraction, Ink }
 import ./job_size
 import ./ppm { Image, Side }
@@ -17,6 +18,7 @@ pub data Job {
   ruling: PerInch,
   gray_replacement: Fraction,
   curve: Curve,
+  dot_limits: DotLimits,
 }
 
 // The length of a cell's side, in source pixels.
@@ -67,15 +69,17 @@ pub spec fn Job.color_under(self, point: Point) -> Color {
   @image.color_at(pixel_under(point.x, @image.width), pixel_under(point.y, @image.height))
 }
 
-// The compensated value of this plate's ink, at the pixel under a point.
+// The compensated value of this plate's ink at the pixel under a point, held to the dot limits.
 pub spec fn Plate.coverage_under(self, point: Point) -> Coverage {
   separation = inks.separate(@job.color_under(point), @job.gray_replacement)
-  @job.curve.compensate(match @ink {
+  value = match @ink {
     :cyan => separation.cyan
     :magenta => separation.magenta
     :yellow => separation.yellow
     :black => separation.black
-  })
+  }
+
+  @job.dot_limits.coverage_for(value, @job.curve)
 }
 
 // Whatever the press and the options, no ink lands on white.
@@ -108,7 +112,7 @@ fn Plate.dot_in(self, cell: Cell) -> Dot {
 
   color = @job.image.color_at(cell.x, cell.y)
   value = inks.separate(color, @job.gray_replacement).value(@ink)
-  Dot { center: cell.center, coverage: @job.curve.compensate(value) }
+  Dot { center: cell.center, coverage: @job.dot_limits.coverage_for(value, @job.curve) }
 }
 
 // Returns the dots whose centers are at or below `top` and above `bottom`. A bare cell has none.

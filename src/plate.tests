@@ -24,3 +24,17 @@ test "dot gain is taken off after gray replacement" {
   expect dots_of(job, :black) == [(0.5, 0.5, 5000)]
   expect dots_of(job, :cyan) == [(0.5, 0.5, 2143)]
 }
+
+test "the dot limits serve all four inks, and move no dot" {
+  job = Job {
+    ..job_of("P3 4 1 100  98 97 3  97 3 98  3 98 97  93 93 93"),
+    gray_replacement: 0.5,
+    dot_limits: DotLimits { min: 400, max: 8500 },
+  }
+
+  // Black takes 1% of each color, which leaves 1, 2 and 96%. The gray is 3.5% of every ink.
+  expect dots_of(job, :cyan) == [(1.5, 0.5, 400), (2.5, 0.5, 8500), (3.5, 0.5, 400)]
+  expect dots_of(job, :magenta) == [(0.5, 0.5, 400), (1.5, 0.5, 8500), (3.5, 0.5, 400)]
+  expect dots_of(job, :yellow) == [(0.5, 0.5, 8500), (2.5, 0.5, 400), (3.5, 0.5, 400)]
+  expect dots_of(job, :black) == [(3.5, 0.5, 400)]
+}

@@ -1,6 +1,7 @@
 import random
 import vectors { vec2 }
 import ./dot_gain { Curve }
+import ./dot_limits { DotLimits }
 import ./ppm { Image }
 import ./samples { gaining_press, job_of }
 
@@ -38,6 +39,20 @@ test "a tint prints at the image's tone, once the press has gained what was take
   colors = flat_preview(job, "{tenths} 10 10")
   bare = colors.sum(color => F64(color.r)) / F64(colors.size)
   expect bare.is_near(F64(tenths) / 10.0, 0.005)
+}
+
+test "the preview shows the limited dots, as the press spreads them" {
+  job = Job {
+    ..job_of(any_job),
+    curve: gaining_press(),
+    dot_limits: DotLimits { min: 2000, max: 6000 },
+  }
+
+  // Inks of 10, 20 and 90% get no dot, a 20% dot and a 60% dot, which print as 0, 28 and 76%.
+  (tenths, printed) = each((1, 0.0), (2, 0.28), (9, 0.76))
+  colors = flat_preview(job, "{10 - tenths} 10 10")
+  bare = colors.sum(color => F64(color.r)) / F64(colors.size)
+  expect bare.is_near(1.0 - printed, 0.005)
 }
 
 test "the preview is the image's size, or a multiple of it that shows the dots" {

@@ -1,0 +1,24 @@
+// A mesh can't hold every size of dot. The smallest wash out of a stencil, and the largest run
+// together.
+import ./coverage { Coverage, solid }
+import ./dot_gain { Curve }
+import ./inks { Fraction }
+
+// These ranges are the owner's. They meet at 50%, so the limits can't cross.
+type Lower = Coverage where it <= 5000
+type Upper = Coverage where it >= 5000
+
+// The smallest and the largest dot that an image may have on the plate.
+pub data DotLimits { min: Lower, max: Upper }
+
+pub const unlimited = DotLimits { min: 0, max: solid }
+
+// Returns the coverage to put on the plate for this ink value, which is 0 for no dot.
+pub fn DotLimits.coverage_for(self, value: Fraction, curve: Curve) -> Coverage {
+  // A solid has to stay one. This goes by the ink, since a press that loses ink can call for a
+  // full dot in a mere shadow.
+  if coverage.nearest(value) == solid { return solid }
+
+  dot = curve.compensate(value)
+  if 2 * dot < @min { 0 } else { dot.clamp(@min, @max) }
+}
