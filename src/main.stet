@@ -4,7 +4,7 @@ import io
 import system
 import ./curve_file
 import ./dot_gain { Curve }
-import ./dot_limits
+import ./dot_limits { DotLimits, MaxDot, MinDot, no_max, no_min }
 import ./film { Film }
 import ./inks { Fraction, Ink }
 import ./job_size { max_area, max_side }
@@ -29,6 +29,8 @@ data Options {
   black_angle: Degrees = 45,       // the black screen's
   gray_replacement: Fraction = 1,  // the share of a color's gray to print in black, from 0 to 1
   dot_gain: cli.File?,             // the press's curve: lines of percent on plate and on paper
+  min_dot: MinDot = no_min,        // the smallest dot on a plate, from 0 to 50
+  max_dot: MaxDot = no_max,        // the largest dot short of a solid, from 50 to 100
   marks: Bool,                     // add targets, trim marks, a strip of tints and a label
   sheet: Sheet?,                   // center each film on a sheet of this size in inches, like 13x19
 }
@@ -44,6 +46,8 @@ Options is cli.Cli {
   black_angle as "--black-angle DEGREES",
   gray_replacement as "--gray-replacement AMOUNT",
   dot_gain as "--dot-gain FILE",
+  min_dot as "--min-dot PERCENT",
+  max_dot as "--max-dot PERCENT",
   sheet as "--sheet WIDTHxHEIGHT"
 }
 
@@ -184,7 +188,7 @@ fn run(options: Options) {
     ruling: options.ruling,
     gray_replacement: options.gray_replacement,
     curve: if options.dot_gain is some(file) { read_curve(file) } else { Curve.without_gain() },
-    dot_limits: dot_limits.unlimited,
+    dot_limits: DotLimits { min: options.min_dot.hundredths, max: options.max_dot.hundredths },
   }
 
   refuse_if_too_large(job)
