@@ -132,7 +132,7 @@ def shown(size):
     return "x".join(f"{math.ceil(side * 1000) / 1000:.3f}".rstrip("0").rstrip(".") for side in size)
 
 
-def check_job(width, height, dpi, ruling, has_marks, spare):
+def check_job(width, height, dpi, ruling, has_marks, spare, limits=()):
     """`spare` is how much larger the sheet is than it has to be, or None for no sheet."""
     image = [Fraction(width) / Fraction(dpi), Fraction(height) / Fraction(dpi)]
     needed = [max(image[0] + 2, 6), image[1] + 2] if has_marks else image
@@ -146,6 +146,7 @@ def check_job(width, height, dpi, ruling, has_marks, spare):
     Path("in.ppm").write_bytes(b"P6 %d %d 255\n" % (width, height) + rng.randbytes(3 * width * height))
     command = [os.environ["PROGRAM"], "in.ppm", f"--dpi={dpi}", f"--ruling={ruling}", "--dot-gain=press.txt"]
     command += [f"--{ink}-angle={angle}" for ink, angle in angles.items()]
+    command += limits
     run = subprocess.run(command + ["-o", "out"] + options, capture_output=True, text=True)
     if film[0] < needed[0] or film[1] < needed[1]:
         assert run.returncode == 2 and "too small" in run.stderr and f" {shown(needed)} " in run.stderr
@@ -192,3 +193,6 @@ for _ in range(60):
     spare = rng.choice([None, (0, 0), (-1, 0), (0, -1), (rng.randrange(9000), rng.randrange(9000))])
     dpi, ruling = rng.choice([7, 9, 30, 72.27, 1000]), rng.choice([2, 12.5, 20, 33.333])
     check_job(rng.randint(1, 50), rng.randint(1, 20), dpi, ruling, spare is None or rng.random() < 0.5, spare)
+
+# Every square but one is outside these limits, and has to keep its tint.
+check_job(30, 20, 10, 20, True, (500, 500), ["--min-dot=30", "--max-dot=60"])

@@ -13,7 +13,7 @@ PRESS = [(0, 0), (10, 19), (50, 71), (80, 94), (100, 100)]
 
 # These come from README.md. A job passes only the options that it changes.
 DEFAULTS = {
-    "dpi": 300, "ruling": 45, "gray-replacement": 1,
+    "dpi": 300, "ruling": 45, "gray-replacement": 1, "min-dot": 0, "max-dot": 100,
     "cyan-angle": 15, "magenta-angle": 75, "yellow-angle": 0, "black-angle": 45,
 }
 
@@ -28,6 +28,15 @@ def compensate(value, curve):
     for (plate0, paper0), (plate1, paper1) in zip(curve, curve[1:]):
         if value * 100 <= paper1:
             return (plate0 + (plate1 - plate0) * (value * 100 - paper0) / (paper1 - paper0)) / 100
+
+
+def hold_to_limits(dot, options):
+    smallest, largest = options["min-dot"] / 100, options["max-dot"] / 100
+    if dot < smallest / 2:
+        return 0
+    if dot < smallest:
+        return smallest
+    return largest if dot > largest else dot
 
 
 def covered_share(r):
@@ -71,7 +80,7 @@ def check_plate(ink, width, height, raster, options, curve):
             if 0 <= x < width and 0 <= y < height:
                 at = 3 * (int(y) * width + int(x))
                 value = separate(raster[at:at + 3], options["gray-replacement"])[ink]
-                wanted = compensate(value, curve)
+                wanted = 1 if value == 1 else hold_to_limits(compensate(value, curve), options)
                 found = covered_share(radii.pop((i, j), 0))
                 # A coverage is rounded to 0.01% twice, and a radius to 0.0001 of a cell.
                 assert abs(found - wanted) < 7e-4, f"{ink}: cell {i, j} has {found}, not {wanted}"
@@ -111,6 +120,11 @@ check_job(157, 211, {"dpi": 150, "ruling": 47, "gray-replacement": 0.65} | angle
 # Cells that are a third of a pixel, and cells that are 86 pixels.
 check_job(61, 40, {"dpi": 31, "ruling": 97, "gray-replacement": 0.3}, PRESS)
 check_job(3001, 2000, {"dpi": 600, "ruling": 7, "gray-replacement": 0} | angles)
+
+# Dot limits. The model doesn't round, so no ink here gets a dot within 0.01% of half a minimum.
+check_job(157, 211, {"dpi": 50, "min-dot": 6, "max-dot": 85})
+check_job(157, 211, {"dpi": 50, "gray-replacement": 0, "min-dot": 7.25, "max-dot": 72.5}, PRESS)
+check_job(157, 211, {"dpi": 50, "gray-replacement": 0, "min-dot": 50, "max-dot": 50}, PRESS)
 
 # An 18 by 24 inch poster, with no options at all.
 check_job(5400, 7200, {})
