@@ -37,10 +37,46 @@ pub const no_max = Percent { hundredths: unlimited.max }
 
 // Returns the coverage to put on the plate for this ink value, which is 0 for no dot.
 pub fn DotLimits.coverage_for(self, value: Fraction, curve: Curve) -> Coverage {
+  spec compensated = curve.compensate(value)
+  spec is_solid = coverage.nearest(value) == solid
+  claim if is_solid { result == solid }
+  claim if not is_solid {
+    if 2 * compensated < @min {
+      result == 0
+    } else if compensated < @min {
+      result == @min
+    } else if compensated > @max {
+      result == @max
+    } else {
+      result == compensated
+    }
+  }
+
+  // The mesh never gets a dot that it can't hold, and bare paper never gets one at all.
+  claim result == 0 or is_solid or @min <= result <= @max
+  claim if value == 0.0 { result == 0 }
+
+  // A job with no limits loses nothing.
+  claim if @min == 0 and @max == solid { result == compensated }
+
   // A solid has to stay one. This goes by the ink, since a press that loses ink can call for a
   // full dot in a mere shadow.
   if coverage.nearest(value) == solid { return solid }
 
   dot = curve.compensate(value)
   if 2 * dot < @min { 0 } else { dot.clamp(@min, @max) }
+}
+
+pub proof fn more_ink_never_gives_a_smaller_dot(
+  limits: DotLimits,
+  curve: Curve,
+  less: Fraction,
+  more: Fraction,
+) {
+  require less <= more
+
+  claim limits.coverage_for(less, curve) <= limits.coverage_for(more, curve)
+
+  coverage.nearest_keeps_order(less, more)
+  dot_gain.compensation_never_decreases(curve, less, more)
 }

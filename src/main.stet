@@ -158,6 +158,8 @@ fn run(options: Options) {
         each.job.dpi == options.dpi
           and each.job.ruling == options.ruling
           and each.job.gray_replacement == options.gray_replacement
+          and each.job.dot_limits.min == options.min_dot.hundredths
+          and each.job.dot_limits.max == options.max_dot.hundredths
       }
   }
 
