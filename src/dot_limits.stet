@@ -77,6 +77,7 @@ pub proof fn more_ink_never_gives_a_smaller_dot(
 
   claim limits.coverage_for(less, curve) <= limits.coverage_for(more, curve)
 
+  // If the lighter ink is solid, so is the darker. Otherwise the limits keep compensation's order.
   coverage.nearest_keeps_order(less, more)
   dot_gain.compensation_never_decreases(curve, less, more)
 }
