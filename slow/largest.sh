@@ -27,3 +27,7 @@ head -n 1 "$folder/cyan.svg" | grep -q 'width="48in" height="72in"'
 [ "$(separate 10000 2500 --dpi 300 --ruling 300 --black-angle 0 --marks --sheet 200x200)" \
   = 'film 200x200 in, image 33.334x8.334 in' ]
 [ "$(sed -n '/id="image"/,$p' "$folder/black.svg" | grep -c '<circle')" -eq 25000000 ]
+
+# The gray is 75% black, so every dot is cut down. This radius is a 50% dot's.
+separate 10000 2500 --dpi 85 --ruling 85 --black-angle 0 --min-dot 6 --max-dot 50
+[ "$(grep -c 'r="0.3989"' "$folder/black.svg")" -eq 25000000 ]
