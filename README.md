@@ -27,6 +27,8 @@ that they replace. A lower `--gray-replacement` helps.
 | `--cyan-angle`, `--magenta-angle`, `--yellow-angle`, `--black-angle` | 15, 75, 0, 45 | Each screen's angle, in degrees counterclockwise |
 | `--gray-replacement` | 1 | The share of a color's common gray that's printed in black, from 0 to 1 |
 | `--dot-gain` | no gain | A file with the press's curve |
+| `--min-dot` | 0 | The smallest dot on a plate, in percent, from 0 to 50 |
+| `--max-dot` | 100 | The largest dot short of a solid, in percent, from 50 to 100 |
 | `--marks` | off | Adds targets, trim marks, a strip of tints and a label to each film |
 | `--sheet` | none | Centers each film on a sheet of this size in inches, like `13x19` |
 
@@ -43,6 +45,28 @@ A job is refused as too large if either side is over 10,000 cells, or the two mu
 and whatever the angles. A job right at a limit is made, and so is 48 by 72 inches at 85 lines.
 
 It exits with 2 for a bad option or input, and with 1 if it couldn't save.
+
+## Dot limits
+
+The smallest dots can wash out of a stencil, and the largest can run together. These two options keep
+all four inks to the sizes that a mesh can hold:
+
+    tmp/main card.ppm --out tmp/card --dpi 1 --ruling 20 --min-dot 6 --max-dot 85
+
+Each is a dot's percent coverage on the plate, as a plain number with at most two decimals. A dot
+that's under half of `--min-dot` is left out, and any other that's under it is raised to it. A dot
+that's over `--max-dot` is cut down to it. The limits apply after compensation, so 6 and 85 give:
+
+| Ink value | 2 | 3 | 7 | 50 | 97 | 100 |
+|-|-|-|-|-|-|-|
+| No curve | none | 6 | 7 | 50 | 85 | solid |
+| The curve `25 50` | none | none | 6 | 25 | 85 | solid |
+
+**A solid is never cut down,** so black type and flat colors stay whole. Where a photograph's shadows
+reach 100% ink, they step from `--max-dot` straight to solid.
+
+The preview shows the limited dots. The marks and strips aren't limited, so any job's strip shows
+which sizes the mesh holds.
 
 ## Marks and sheets
 
@@ -106,6 +130,14 @@ ruling and angle and are never compensated, so any job's strip will do, with or 
 - No curve is accepted in which a patch of 25% or more measured under 5%. One that's refused for that
   has such a patch, and the smallest is the one that's reported.
 
+**Dot limits,** for any limits and any curve
+
+- A compensated dot that's under half of the minimum is left out, any other that's under it is raised
+  to it, and one that's over the maximum is cut down to it. One that's within them keeps its size.
+- Bare paper stays bare, and a solid ink stays solid. No other ink gets a dot outside the limits.
+- Asking for more ink never gives a smaller dot.
+- With limits of 0 and 100, every dot is just its compensated value.
+
 **Screens,** at every size, ruling and angle that the tool accepts, and allowing for rounding
 
 - A screen gives out every cell of its grid whose center is on the image, once, and no others.
@@ -115,13 +147,13 @@ ruling and angle and are never compensated, so any job's strip will do, with or 
 
 **Plates,** within the image
 
-- A dot's coverage is the compensated value of the plate's ink at the pixel under its center. Every
-  cell where that's above zero has one dot, and there are no other dots.
+- A dot's coverage is the compensated value of the plate's ink at the pixel under its center, held
+  to the dot limits. Every cell where that's above zero has one dot, and there are no other dots.
 - A cell that's centered on a white pixel has no dot. One on a black pixel gets solid black alone
   when all gray is replaced, and solid cyan, magenta and yellow alone when none is. A pixel that's
   under no center isn't printed, so a line that's thinner than a cell can vanish.
 - A job has one plate for each ink, made from the image and the curve that were read, with the given
-  dpi, ruling and gray replacement, and that ink's angle.
+  dpi, ruling, gray replacement and dot limits, and that ink's angle.
 - An SVG is drawn in bands that cover the image from top to bottom, with no gap or overlap.
 
 **Size**
@@ -161,11 +193,12 @@ or disk.
 - That the rows run at the angle that was asked for, from a cell on the middle pixel.
 - The default options, and that the default angles are 30 degrees apart, or 15 for yellow.
 - That a dot's area matches its coverage, and that each step up in coverage gives a larger dot.
-- Writing the dots as circles. A script compares every circle of four jobs with a separate model.
+- Writing the dots as circles. A script compares every circle of seven jobs with a separate model.
   One is an 18 by 24 inch poster with the default options.
 - Writing the films: that the image is centered, with the same dots, and cut at its edge; that the
   marks are where they should be, and register; and that each square is filled to its edges with
-  uncompensated dots. A script measures jobs of many sizes against a separate model.
+  dots that are neither compensated nor limited. A script measures jobs of many sizes against a
+  separate model.
 - The label's words, the sizes that are printed, and that a label fits its place. That last supposes
   an ordinary monospace font, which the program that opens the SVG supplies.
 - Reading options, images and curves, that good ones are accepted, the straight lines between
