@@ -127,23 +127,25 @@ ruling and angle and are never compensated, so any job's strip will do, with or 
   coverage unchanged. Short of a solid, it picks the smallest dot that the curve says prints dark
   enough, to 0.01%.
 - A curve that's accepted never falls, and passes through each of its measurements.
-- No curve is accepted in which a patch of 25% or more measured under 5%. One that's refused for that
-  has such a patch, and the smallest is the one that's reported.
+- No curve is accepted in which a patch of 25% or more measured under 5%. A curve is refused for that
+  only if it has such a patch, and the smallest one is named.
 
 **Dot limits,** for any limits and any curve
 
-- A compensated dot that's under half of the minimum is left out, any other that's under it is raised
-  to it, and one that's over the maximum is cut down to it. One that's within them keeps its size.
-- Bare paper stays bare, and a solid ink stays solid. No other ink gets a dot outside the limits.
+- Bare paper stays bare. An ink value that rounds to 100% stays solid, even with `--max-dot`.
+- Every other dot keeps to the limits, after compensation. One that's under half of `--min-dot` is
+  left out, any other that's under it is raised to it, and one that's over `--max-dot` is cut down to
+  it. One that's within the limits keeps its size.
 - Asking for more ink never gives a smaller dot.
 - With limits of 0 and 100, every dot is just its compensated value.
 
 **Screens,** at every size, ruling and angle that the tool accepts, and allowing for rounding
 
-- A screen gives out every cell of its grid whose center is on the image, once, and no others.
+- A screen uses each cell whose center is on the image exactly once, and uses no other cell.
 - Each cell samples the one pixel that its center is in, and that pixel is inside the image.
-- No two cells are closer than 0.99 of a cell, and no point of the page is farther than 0.715 of a
-  cell from a center. Near an edge, that center may be off the image, and so have no dot.
+- Cells are evenly spread. No two centers are closer than 0.99 of a cell's width, and every point of
+  the image is within 0.715 of a cell's width from a center. Near an edge, that center may be off the
+  image, and so have no dot.
 
 **Plates,** within the image
 
@@ -154,21 +156,21 @@ ruling and angle and are never compensated, so any job's strip will do, with or 
   under no center isn't printed, so a line that's thinner than a cell can vanish.
 - A job has one plate for each ink, made from the image and the curve that were read, with the given
   dpi, ruling, gray replacement and dot limits, and that ink's angle.
-- An SVG is drawn in bands that cover the image from top to bottom, with no gap or overlap.
+- When a plate is drawn, its dots are worked out for the whole image, with no part skipped or repeated.
 
 **Size**
 
 - No job over a limit is started, and none within the limits is refused as too large. That's exact if
   the dpi and the ruling are whole numbers, and otherwise to a part in a trillion.
-- Every job within the limits has a preview whose width and height fit in a PPM.
+- Every job within the limits has a preview that's small enough for the PPM format.
 
 **Marks and sheets**
 
-- A job is refused for its sheet just when the image, with the marks' margin if there is one, doesn't
-  fit. That's exact if the dpi is a whole number. With `--marks`, a ruling is refused just when it's
-  over 300.
-- A film is laid out at the sheet's size, or else with the marks' margin, and the image at its
-  printed size. All four plates are drawn on that one layout.
+- A sheet is refused as too small if the image and any marks' margin don't fit on it, and never
+  otherwise. That's exact if the dpi is a whole number.
+- `--marks` refuses a ruling over 300, and no other.
+- A film's layout is the size of the sheet. With `--marks` alone, it's the image and its margin, at
+  least 6 inches wide. The image keeps its printed size, and all four plates get the same layout.
 - The image fits on the film, to a billionth of an inch. The places for the targets, the trim marks,
   the squares and the label are whole on the film, and clear of the image.
 
@@ -178,9 +180,9 @@ ruling and angle and are never compensated, so any job's strip will do, with or 
   with 2 has changed no file and made no folder.
 - No file is saved until the last job's have been removed.
 
-These proofs start at the samples and the measurements that were read, and stop at each dot's center
-and coverage, and at each mark's place. They don't say that a run ends, or that it has enough memory
-or disk.
+These proofs start once the options, the image and the curve have been read. They stop at each dot's
+center and coverage, and at each mark's place, so **what's in the saved files is only tested.** They
+don't say that a run ends, or that it has enough memory or disk.
 
 ## What's checked as it runs
 
@@ -193,6 +195,7 @@ or disk.
 - That the rows run at the angle that was asked for, from a cell on the middle pixel.
 - The default options, and that the default angles are 30 degrees apart, or 15 for yellow.
 - That a dot's area matches its coverage, and that each step up in coverage gives a larger dot.
+- That all five files are saved, and that each plate goes in the file that's named for its ink.
 - Writing the dots as circles. A script compares every circle of seven jobs with a separate model.
   One is an 18 by 24 inch poster with the default options.
 - Writing the films: that the image is centered, with the same dots, and cut at its edge; that the
