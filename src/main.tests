@@ -175,9 +175,9 @@ test "two jobs at once in one folder act as if one ran after the other" with sce
   with_tool(() => check_concurrent(first_job, second_job))
 }
 
-fn saved_files() -> List<List<u8>?> {
+fn saved_files(folder: Str = "out") -> List<List<u8>?> {
   names = ["cyan.svg", "magenta.svg", "yellow.svg", "black.svg", "preview.ppm"]
-  names.map(name => read_file_bytes("out/{name}"))
+  names.map(name => read_file_bytes("{folder}/{name}"))
 }
 
 fn is_part_of(files: [List<u8>?], job: [List<u8>?]) -> Bool {
@@ -457,5 +457,34 @@ test "the dot limits change the image, and never the marks or the strip" with sc
     expect run_grays("--ruling 20 {limits} --marks") == printed("film 7x3 in, image 5x1 in")
     expect marks_and_image("black").0 == marks
     expect marks_and_image("black").1 != image
+  })
+}
+
+fn has_whole_job(folder: Str) -> Bool { saved_files(folder).all(file => file is not none) }
+
+test "a folder's path may end in /." with scenarios {
+  with_tool(() => {
+    write_file("a.ppm", "P3 1 1 255  60 90 120\n")
+    write_file("plates/notes.txt", "keep me\n")
+    write_file("taken", "a file, not a folder\n")
+    expect run_command("a.ppm --out plates/. --dpi 1 --ruling 20") == CommandResult {}
+    expect has_whole_job("plates")
+
+    expect run_command("plates/preview.ppm --out plates/. --dpi 120")
+      == refusal("plates/preview.ppm: saving in --out would replace it")
+    expect run_command("plates/preview.ppm --out new/deep/. --dpi 60 --marks")
+      == printed("film 6x4 in, image 2x2 in")
+    expect has_whole_job("new/deep")
+
+    expect run_command("a.ppm --out ./. --dpi 1 --ruling 20 --sheet 8.5x11")
+      == printed("film 8.5x11 in, image 1x1 in")
+    expect has_whole_job(".")
+
+    expect run_command("a.ppm --out plates/.//. --dpi 1 --ruling 20") == CommandResult {}
+    expect has_whole_job("plates")
+    expect read_file("plates/notes.txt") == "keep me\n"
+
+    expect run_command("a.ppm --out taken/. --dpi 1 --ruling 20")
+      == CommandResult { exit_code: 1, stderr: "halftone: taken/.: it isn't a folder\n" }
   })
 }
