@@ -488,3 +488,19 @@ test "a folder's path may end in /." with scenarios {
       == CommandResult { exit_code: 1, stderr: "halftone: taken/.: it isn't a folder\n" }
   })
 }
+
+test "however its path is spelled, a folder gets the job and keeps an input" with scenarios {
+  with_tool(() => {
+    expect run_command("in.ppm -o plain") == CommandResult {}
+    if each(false, true) { write_file("jobs/out/notes.txt", "") }
+
+    start = each("", "./", "/here/", "plain/../")
+    folder = "{start}jobs{each("/", "/./")}out{each("", "/", "/.")}{each("", "/", "/.")}"
+    expect run_command("in.ppm -o {folder}") == CommandResult {}
+    expect saved_files("jobs/out") == saved_files("plain")
+
+    expect run_command("jobs/out/preview.ppm -o {folder} --ruling 60")
+      == refusal("jobs/out/preview.ppm: saving in --out would replace it")
+    expect saved_files("jobs/out") == saved_files("plain")
+  })
+}
