@@ -26,9 +26,9 @@ pub fn would_replace(folder: Path, file: Path) -> Bool {
 pub fn save(folder: Path, plates: [Plate], film: Film?, canvas: Canvas) {
   proved require every plate in plates { job_size.measure(plate.job).may_be_made() }
 
-  claim before io.remove(_, _) { io.lock returned _ }
+  claim before io.remove(_, _) { io.Folder.lock returned _ }
   claim before io.save_with(_, _, _) {
-    io.lock returned _
+    io.Folder.lock returned _
       and every name in file_names() { io.remove(path_in(folder, name), true) returned _ }
   }
 
@@ -38,8 +38,7 @@ pub fn save(folder: Path, plates: [Plate], film: Film?, canvas: Canvas) {
   // So `file_names` can't leave out a file that a job saves.
   claim before io.save_with(saved, _, _) { io.remove(saved, true) returned _ }
 
-  io.make_folders(folder)
-  _lock = io.lock("{folder}/")
+  _lock = io.Folder.open_or_create(folder).lock()
   for name in file_names() { io.remove(path_in(folder, name)) }
 
   for plate in plates {
