@@ -1,7 +1,9 @@
 // These tests run the real main on a simulated machine.
+import file_details
+import sim
 import vectors { vec2 }
 import server/scenarios {
-  CommandResult, check_concurrent, read_file, read_file_bytes, run_command, write_file,
+  CommandResult, check_concurrent, main_host, read_file, read_file_bytes, run_command, write_file,
 }
 
 // Runs a test's commands on a machine that has a one-pixel brown image and a press's curve.
@@ -175,7 +177,11 @@ test "two jobs at once in one folder act as if one ran after the other" with sce
   with_tool(() => check_concurrent(first_job, second_job))
 }
 
-fn saved_files(folder: Str = "out") -> List<List<u8>?> {
+type JobFiles = List<List<u8>?>
+
+const no_files: JobFiles = [none, none, none, none, none]
+
+fn saved_files(folder: Str = "out") -> JobFiles {
   names = ["cyan.svg", "magenta.svg", "yellow.svg", "black.svg", "preview.ppm"]
   names.map(name => read_file_bytes("{folder}/{name}"))
 }
@@ -260,6 +266,83 @@ test "whatever fails, the folder has whole files from just one job" with scenari
     left = saved_files()
     expect is_part_of(left, first) or is_part_of(left, second)
     if outcome.exit_code == 0 { expect left == second }
+  })
+}
+
+// A run saves in shop/current, which is a link to shop/job, and done/job has a finished job. These
+// are the ways to make that path lead somewhere else.
+type Move = set_aside | replace | swap | relink | swap_parent
+
+// Returns where shop/job and done/job are now.
+fn make_move(move: Move) -> (Text, Text) {
+  match move {
+    :set_aside => {
+      io.rename("shop/job", "old")
+      ("old", "done/job")
+    }
+    :replace => {
+      io.rename("shop/job", "old")
+      io.make_folders("shop/job")
+      ("old", "done/job")
+    }
+    :swap => {
+      expect io.swap("shop/job", "done/job")
+      ("done/job", "shop/job")
+    }
+    :relink => {
+      io.remove("shop/current")
+      file_details.make_symlink("../done/job", "shop/current")
+      ("shop/job", "done/job")
+    }
+    :swap_parent => {
+      expect io.swap("shop", "done")
+      ("done/job", "shop/job")
+    }
+  }
+}
+
+fn link(at: Path, target: Path) {
+  main_host().run_function(() => file_details.make_symlink(target, at))
+}
+
+// More than any run in these tests makes.
+const file_operations = 150
+
+test "whatever is moved, and whenever, a run changes just one folder" with scenarios {
+  with_tool(() => {
+    expect run_command("in.ppm -o out --ruling 60") == CommandResult {}
+    new = saved_files()
+    expect run_command("in.ppm -o shop/job") == CommandResult {}
+    expect run_command("in.ppm -o done/job --ruling 30") == CommandResult {}
+    (earlier, finished) = (saved_files("shop/job"), saved_files("done/job"))
+    link("shop/current", "job")
+    link("done/current", "job")
+
+    move = each(Move.all)
+    operation = each(1..=file_operations)
+    (outcome, moved) = sim.pause_at_file_operation(
+      operation,
+      1m,
+      () => run_command("in.ppm -o shop/current --ruling 60"),
+      _ => main_host().run_function(() => make_move(move)),
+    )
+
+    if operation == file_operations { expect moved is none }
+
+    (first, second) = moved else ("shop/job", "done/job")
+    var folders: List<(Text, JobFiles)> = [(first, earlier), (second, finished)]
+    if moved is not none and move == :replace { folders.push(("shop/job", no_files)) }
+
+    changed = folders.filter(((folder, had)) => saved_files(folder) != had)
+    expect changed.size <= 1
+    for (folder, had) in changed {
+      expect is_part_of(saved_files(folder), had) or is_part_of(saved_files(folder), new)
+    }
+
+    expect outcome.exit_code is 0 | 1
+    if outcome.exit_code == 0 {
+      expect changed.any(((folder, _)) => saved_files(folder) == new)
+    }
   })
 }
 
