@@ -17,7 +17,8 @@
 4. Asking for more ink never gives a smaller dot, whatever the press's dot gain and the dot limits.
 5. Bare paper stays bare and a solid stays solid, whatever the press's dot gain.
 6. A screen has no holes and no doubled dots, at any angle.
-7. The output folder never holds plates from two different jobs.
+7. No folder ever holds plates from two different jobs, even if folders or links are moved during a
+   run. A run changes just one folder, and if it exits with 0, it has saved all five files there.
 8. A dot of the image is the compensated value of that ink at the pixel under its center, held to
    `--min-dot` and `--max-dot` unless the ink is solid. A dot of a strip is never compensated or
    limited.
@@ -79,7 +80,6 @@
   pixels across. It uses the usual screen colors of process inks.
 - A run removes the five files of the folder's last job before it saves its own, so a full disk or
   Ctrl-C may leave some or all of them missing. The new files don't keep the old ones' permissions.
-  Runs in one folder take turns.
 - A run that's killed may leave a hidden, unfinished file in the folder. The next run removes it.
 - A link in the output folder may not lead out of it. A run is refused if it would read its image or
   its curve through one, or if one has the name of a file that it saves.

@@ -46,6 +46,10 @@ and whatever the angles. A job right at a limit is made, and so is 48 by 72 inch
 
 It exits with 2 for a bad option or input, and with 1 if it couldn't save.
 
+Runs in one folder take turns, and each keeps to that folder. Once its turn has come, a run saves all
+five files there and exits with 0, even if the folder is renamed or `--out` comes to lead somewhere
+else. If that happens while it's still waiting, it changes nothing and exits with 1.
+
 ## Dot limits
 
 The smallest dots can wash out of a stencil, and the largest can run together. These two options keep
@@ -179,6 +183,8 @@ ruling and angle and are never compensated, so any job's strip will do, with or 
 - Nothing in it changes until the image and the curve have been read and accepted. A run that exits
   with 2 has changed no file and made no folder.
 - No file is saved until the last job's have been removed.
+- A run opens one folder, and removes and saves files only through it. A run that exits with 0 has
+  saved all five files there, unless it was just asked for `--help`.
 
 These proofs start once the options, the image and the curve have been read. They stop at each dot's
 center and coverage, and at each mark's place, so **what's in the saved files is only tested.** They
@@ -195,7 +201,7 @@ don't say that a run ends, or that it has enough memory or disk.
 - That the rows run at the angle that was asked for, from a cell on the middle pixel.
 - The default options, and that the default angles are 30 degrees apart, or 15 for yellow.
 - That a dot's area matches its coverage, and that each step up in coverage gives a larger dot.
-- That all five files are saved, and that each plate goes in the file that's named for its ink.
+- That each plate goes in the file that's named for its ink.
 - Writing the dots as circles. A script compares every circle of seven jobs with a separate model.
   One is an 18 by 24 inch poster with the default options.
 - Writing the films: that the image is centered, with the same dots, and cut at its edge; that the
@@ -209,3 +215,5 @@ don't say that a run ends, or that it has enough memory or disk.
 - That an input is never saved over, and that the folder's other files are left alone.
 - That a folder's five files are never from two jobs, after a kill, a power cut, a failing disk or
   two runs at once.
+- That a run keeps to its open folder when folders or links are moved, and gives up if that happens
+  before its turn.

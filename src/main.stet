@@ -201,7 +201,13 @@ fn run(options: Options) {
   folder = options.out.path()
   refuse_to_replace(options.image, folder)
   if options.dot_gain is some(file) { refuse_to_replace(file, folder) }
-  output.save(folder, plates, film, canvas) catch e { fail Failure.not_saved(e.unquoted()) }
+  output.save(folder, plates, film, canvas) catch e {
+    fail Failure.not_saved(match e {
+      io.Error(problem) => problem.unquoted()
+      output.Moved(_) => "{options.out.text()}: it was moved before this job's turn came"
+    })
+  }
+
   if film is some(saved) { Console.print(saved.summary()) }
 }
 

@@ -3,7 +3,8 @@ import file_details
 import sim
 import vectors { vec2 }
 import server/scenarios {
-  CommandResult, check_concurrent, main_host, read_file, read_file_bytes, run_command, write_file,
+  CommandResult, check_concurrent, main_host, start_command, wait, read_file, read_file_bytes,
+  run_command, write_file,
 }
 
 // Runs a test's commands on a machine that has a one-pixel brown image and a press's curve.
@@ -334,15 +335,51 @@ test "whatever is moved, and whenever, a run changes just one folder" with scena
     if moved is not none and move == :replace { folders.push(("shop/job", no_files)) }
 
     changed = folders.filter(((folder, had)) => saved_files(folder) != had)
-    expect changed.size <= 1
-    for (folder, had) in changed {
-      expect is_part_of(saved_files(folder), had) or is_part_of(saved_files(folder), new)
+    if outcome.exit_code == 0 {
+      expect changed.map(((folder, _)) => saved_files(folder)) == [new]
+    } else {
+      expect moved is not none and outcome.exit_code == 1
+      expect changed.is_empty()
+    }
+  })
+}
+
+// Starts a run while another program has its folder, and calls `meanwhile` as it waits.
+fn run_after_waiting(
+  arguments: Str,
+  folder: Path,
+  meanwhile: fn() fails io.Error,
+) -> CommandResult {
+  process = main_host().run_function(() => {
+    _lock = io.lock("{folder}/")
+    waiting = start_command("{arguments} -o {folder}")
+    wait(1s)
+    expect waiting.exit_code() is none
+    meanwhile()
+    waiting
+  })
+
+  exit_code = process.wait_for_exit(1m) else panic("its turn never came")
+  CommandResult { exit_code, stdout: process.stdout(), stderr: process.stderr() }
+}
+
+test "a job that's set aside isn't replaced by a run that was waiting" with scenarios {
+  with_tool(() => {
+    expect run_command(first_job) == CommandResult {}
+    first = saved_files()
+    has_new_folder = each(false, true)
+    outcome = run_after_waiting("in.ppm --ruling 60", "out", () => {
+      io.rename("out", "old")
+      if has_new_folder { io.make_folders("out") }
+    })
+
+    expect outcome == CommandResult {
+      exit_code: 1,
+      stderr: "halftone: out: it was moved before this job's turn came\n",
     }
 
-    expect outcome.exit_code is 0 | 1
-    if outcome.exit_code == 0 {
-      expect changed.any(((folder, _)) => saved_files(folder) == new)
-    }
+    expect saved_files("old") == first
+    expect saved_files() == no_files
   })
 }
 

@@ -7,6 +7,9 @@ import ./plate { Plate }
 import ./preview { Canvas }
 import ./svg
 
+// The folder was moved, or its path led somewhere else, before the run's turn came.
+pub type Moved {}
+
 const preview_name = "preview.ppm"
 
 fn plate_name(ink: Ink) -> Text { "{ink.name}.svg" }
@@ -23,27 +26,61 @@ pub fn would_replace(folder: Path, file: Path) -> Bool {
 
 // A missing plate gets noticed, but one that's left from another job could go to press. So runs
 // take turns, and all of the last job's files are removed before any of this one's is saved.
-pub fn save(folder: Path, plates: [Plate], film: Film?, canvas: Canvas) {
+pub fn save(path: Path, plates: [Plate], film: Film?, canvas: Canvas) {
   proved require every plate in plates { job_size.measure(plate.job).may_be_made() }
 
-  claim before io.remove(_, _) { io.Folder.lock returned _ }
-  claim before io.save_with(_, _, _) {
-    io.Folder.lock returned _
-      and every name in file_names() { io.remove(path_in(folder, name), true) returned _ }
+  // The path may lead somewhere else at any moment, so it's opened once and nothing is changed by
+  // it.
+  claim io.Folder.open_or_create.calls.size <= 1
+  claim never uses files except [
+    files.read,
+    io.Folder.open_or_create,
+    io.Folder.lock,
+    io.Folder.remove,
+    io.Folder.save_with,
+  ]
+
+  claim before io.Folder.remove(changed, _, _) { io.Folder.lock(changed) returned _ }
+  claim before io.Folder.save_with(changed, _, _, _, _) {
+    io.Folder.lock(changed) returned _
+      and every name in file_names() { io.Folder.remove(changed, name, true) returned _ }
+  }
+
+  claim if succeeds {
+    any io.Folder.open_or_create(_) returned opened {
+      io.Folder.save_with(opened, preview_name) returned _ and every plate in plates {
+        io.Folder.save_with(opened, plate_name(plate.ink)) returned _
+      }
+    }
   }
 
   // The films register, since they're all drawn on the same one.
   claim before svg.write(_, drawn_on, _) { identical(drawn_on, film) }
 
   // So `file_names` can't leave out a file that a job saves.
-  claim before io.save_with(saved, _, _) { io.remove(saved, true) returned _ }
-
-  _lock = io.Folder.open_or_create(folder).lock()
-  for name in file_names() { io.remove(path_in(folder, name)) }
-
-  for plate in plates {
-    io.save_with(path_in(folder, plate_name(plate.ink)), add => svg.write(plate, film, add))
+  claim before io.Folder.save_with(changed, saved, _, _, _) {
+    io.Folder.remove(changed, saved, true) returned _
   }
 
-  io.save_with(path_in(folder, preview_name), add => preview.write(canvas, plates, add))
+  folder = io.Folder.open_or_create(path)
+  _lock = folder.lock()
+
+  // A folder that was set aside while this run waited has a job that someone means to keep.
+  if not leads_to(path, folder) { fail Moved {} }
+
+  for name in file_names() { folder.remove(name) }
+
+  for i, plate in plates {
+    invariant every done in 0..i {
+      io.Folder.save_with(folder, plate_name(plates[done].ink)) returned _
+    }
+
+    folder.save_with(plate_name(plate.ink), add => svg.write(plate, film, add))
+  }
+
+  folder.save_with(preview_name, add => preview.write(canvas, plates, add))
+}
+
+fn leads_to(path: Path, folder: io.Folder) -> Bool {
+  io.stat(path) is some(now) and folder.stat() is some(opened) and now.is_same_file(opened)
 }
