@@ -383,6 +383,24 @@ test "a job that's set aside isn't replaced by a run that was waiting" with scen
   })
 }
 
+test "a run that has waited doesn't save over its image or its curve" with scenarios {
+  with_tool(() => {
+    expect run_command(first_job) == CommandResult {}
+    input = each("in.ppm", "press.txt")
+    had = read_file(input)
+    outcome = run_after_waiting("in.ppm --dot-gain press.txt", "out", () => {
+      io.rename("./{input}", "out/black.svg")
+    })
+
+    expect read_file("out/black.svg") == had
+    expect has_whole_job("out")
+    expect outcome == CommandResult {
+      exit_code: 1,
+      stderr: "halftone: {input}: saving in --out would replace it\n",
+    }
+  })
+}
+
 fn white_image(width: Int, height: Int) -> Text {
   "P3 {width} {height} 1\n" + "1 1 1\n".repeat(width * height)
 }
