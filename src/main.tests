@@ -401,6 +401,34 @@ test "a run that has waited doesn't save over its image or its curve" with scena
   })
 }
 
+test "whatever is moved, and whenever, a run keeps its image and its curve" with scenarios {
+  with_tool(() => {
+    (arguments, name, contents) = each(
+      ("done/job/preview.ppm", "preview.ppm", card),
+      ("in.ppm --dot-gain done/job/black.svg", "black.svg", "50 70"),
+    )
+
+    write_file("done/job/{name}", contents)
+    write_file("shop/job/notes.txt", "")
+    link("shop/current", "job")
+    link("done/current", "job")
+
+    move = each(Move.all)
+    operation = each(1..=file_operations)
+    (outcome, moved) = sim.pause_at_file_operation(
+      operation,
+      1m,
+      () => run_command("{arguments} -o shop/current"),
+      _ => main_host().run_function(() => make_move(move)),
+    )
+
+    if operation == file_operations { expect moved is none }
+    if moved is none { expect outcome == CommandResult {} }
+    (_, folder) = moved else ("shop/job", "done/job")
+    expect read_file("{folder}/{name}") == contents
+  })
+}
+
 fn white_image(width: Int, height: Int) -> Text {
   "P3 {width} {height} 1\n" + "1 1 1\n".repeat(width * height)
 }
