@@ -83,4 +83,6 @@
 - A run that's killed may leave a hidden, unfinished file in the folder. The next run removes it.
 - A link in the output folder may not lead out of it. A run is refused if it would read its image or
   its curve through one, or if one has the name of a file that it saves.
-- A run is refused if one of those five files is its image or its curve.
+- A run is refused with 2 if one of those five files is its image or its curve. It looks again when its
+  turn comes, both for the file that it read and for what that path names now. A file that's put in the
+  folder after that is replaced like any other.

@@ -48,7 +48,8 @@ It exits with 2 for a bad option or input, and with 1 if it couldn't save.
 
 Runs in one folder take turns, and each keeps to that folder. Once its turn has come, a run saves all
 five files there and exits with 0, even if the folder is renamed or `--out` comes to lead somewhere
-else. If that happens while it's still waiting, it changes nothing and exits with 1.
+else. If that happens while it's still waiting, it changes nothing and exits with 1. So does a run that
+finds, when its turn comes, that its image or its curve has become one of the five files.
 
 ## Dot limits
 
@@ -212,7 +213,8 @@ don't say that a run ends, or that it has enough memory or disk.
   an ordinary monospace font, which the program that opens the SVG supplies.
 - Reading options, images and curves, that good ones are accepted, the straight lines between
   measurements, the preview's scale, and drawing the preview.
-- That an input is never saved over, and that the folder's other files are left alone.
+- That an input is never saved over, even if folders or links are moved, and that the folder's other
+  files are left alone.
 - That a folder's five files are never from two jobs, after a kill, a power cut, a failing disk or
   two runs at once.
 - That a run keeps to its open folder when folders or links are moved, and gives up if that happens

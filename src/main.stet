@@ -7,6 +7,7 @@ import ./dot_gain { Curve }
 import ./dot_limits { DotLimits, MaxDot, MinDot, no_max, no_min }
 import ./film { Film }
 import ./inks { Fraction, Ink }
+import ./inputs { Inputs }
 import ./job_size { max_area, max_side }
 import ./output
 import ./plate { Job, PerInch, Plate }
@@ -63,13 +64,13 @@ fn Options.angle(self, ink: Ink) -> Degrees {
 // Each case holds the message for the user.
 type Failure = bad_input(Text) | not_saved(Text)
 
-fn read_image(file: cli.File) -> Image {
-  bytes = io.read(file.path()) catch e { fail Failure.bad_input(e.unquoted()) }
+fn read_image(file: cli.File, edit inputs: Inputs) -> Image {
+  bytes = inputs.read(file) catch e { fail Failure.bad_input(e.unquoted()) }
   ppm.decode(bytes) catch problem { fail Failure.bad_input("{file.text()}: {problem.message}") }
 }
 
-fn read_curve(file: cli.File) -> Curve {
-  text = io.read_text(file.path()) catch e { fail Failure.bad_input(e.unquoted()) }
+fn read_curve(file: cli.File, edit inputs: Inputs) -> Curve {
+  text = inputs.read_text(file) catch e { fail Failure.bad_input(e.unquoted()) }
   curve_file.parse(text) catch problem {
     fail Failure.bad_input("{file.text()}: {problem.message()}")
   }
@@ -118,19 +119,19 @@ fn lay_out_film(job: Job, options: Options) -> Film? {
   }
 }
 
+fn would_replace_message(input: Str) -> Text { "{input}: saving in --out would replace it" }
+
 fn refuse_to_replace(input: cli.File, folder: Path) {
   is_output = output.would_replace(folder, input.path()) catch e {
     fail Failure.not_saved(e.unquoted())
   }
 
-  if is_output {
-    fail Failure.bad_input("{input.text()}: saving in --out would replace it")
-  }
+  if is_output { fail Failure.bad_input(would_replace_message(input.text())) }
 }
 
 fn run(options: Options) {
   // Nothing is saved until every input has been read, and is known not to be an output.
-  claim before output.save(_, _, _, _) {
+  claim before output.save(_, _, _, _, _) {
     read_image(options.image) returned _
       and refuse_to_replace(options.image, _) returned _
       and if options.dot_gain is some(file) {
@@ -150,7 +151,7 @@ fn run(options: Options) {
   }
 
   // What's saved is a plate for each ink, made as the options say.
-  claim before output.save(_, plates, _, _) {
+  claim before output.save(_, plates, _, _, _) {
     plates.map(each => each.ink) == [:cyan, :magenta, :yellow, :black]
       and plates.map(each => each.angle)
         == [options.cyan_angle, options.magenta_angle, options.yellow_angle, options.black_angle]
@@ -164,11 +165,11 @@ fn run(options: Options) {
   }
 
   // Each is made from the image that was read, and from the curve if there is one.
-  claim before output.save(_, plates, _, _) {
+  claim before output.save(_, plates, _, _, _) {
     every each in plates {
-      (any read_image(_) returned image { identical(each.job.image, image) })
+      (any read_image(_, _) returned image { identical(each.job.image, image) })
         and if options.dot_gain is not none {
-          any read_curve(_) returned curve { each.job.curve == curve }
+          any read_curve(_, _) returned curve { each.job.curve == curve }
         } else {
           each.job.curve == Curve.without_gain()
         }
@@ -176,7 +177,7 @@ fn run(options: Options) {
   }
 
   // They're drawn on the film that was laid out for them.
-  claim before output.save(_, plates, drawn_on, _) {
+  claim before output.save(_, plates, drawn_on, _, _) {
     any lay_out_film(laid_out_job, given) returned laid_out {
       identical(given, options)
         and identical(drawn_on, laid_out)
@@ -184,12 +185,17 @@ fn run(options: Options) {
     }
   }
 
+  var inputs = Inputs.new()
   job = Job {
-    image: read_image(options.image),
+    image: read_image(options.image, edit inputs),
     dpi: options.dpi,
     ruling: options.ruling,
     gray_replacement: options.gray_replacement,
-    curve: if options.dot_gain is some(file) { read_curve(file) } else { Curve.without_gain() },
+    curve: if options.dot_gain is some(file) {
+      read_curve(file, edit inputs)
+    } else {
+      Curve.without_gain()
+    },
     dot_limits: DotLimits { min: options.min_dot.hundredths, max: options.max_dot.hundredths },
   }
 
@@ -201,10 +207,12 @@ fn run(options: Options) {
   folder = options.out.path()
   refuse_to_replace(options.image, folder)
   if options.dot_gain is some(file) { refuse_to_replace(file, folder) }
-  output.save(folder, plates, film, canvas) catch e {
+  output.save(folder, plates, film, canvas, inputs) catch e {
     fail Failure.not_saved(match e {
       io.Error(problem) => problem.unquoted()
-      output.Moved(_) => "{options.out.text()}: it was moved before this job's turn came"
+      output.Conflict(:folder_moved) =>
+        "{options.out.text()}: it was moved before this job's turn came"
+      output.Conflict(:would_replace(input)) => would_replace_message(input)
     })
   }
 

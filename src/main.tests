@@ -401,6 +401,21 @@ test "a run that has waited doesn't save over its image or its curve" with scena
   })
 }
 
+test "a run doesn't save over a file that its image's path has come to name" with scenarios {
+  with_tool(() => {
+    expect run_command(first_job) == CommandResult {}
+    first = saved_files()
+    link("latest.ppm", "in.ppm")
+    outcome = run_after_waiting("latest.ppm --ruling 60", "out", () => {
+      io.remove("latest.ppm")
+      file_details.make_symlink("out/preview.ppm", "latest.ppm")
+    })
+
+    expect outcome.exit_code == 1
+    expect saved_files() == first
+  })
+}
+
 test "whatever is moved, and whenever, a run keeps its image and its curve" with scenarios {
   with_tool(() => {
     (arguments, name, contents) = each(

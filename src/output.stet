@@ -2,13 +2,14 @@
 import io
 import ./film { Film }
 import ./inks { Ink }
+import ./inputs { Inputs }
 import ./job_size
 import ./plate { Plate }
 import ./preview { Canvas }
 import ./svg
 
-// The folder was moved, or its path led somewhere else, before the run's turn came.
-pub type Moved {}
+// What a run may find when its turn comes. It then changes nothing.
+pub type Conflict = folder_moved | would_replace(input: Text)
 
 const preview_name = "preview.ppm"
 
@@ -26,7 +27,7 @@ pub fn would_replace(folder: Path, file: Path) -> Bool {
 
 // A missing plate gets noticed, but one that's left from another job could go to press. So runs
 // take turns, and all of the last job's files are removed before any of this one's is saved.
-pub fn save(path: Path, plates: [Plate], film: Film?, canvas: Canvas) {
+pub fn save(path: Path, plates: [Plate], film: Film?, canvas: Canvas, inputs: Inputs) {
   proved require every plate in plates { job_size.measure(plate.job).may_be_made() }
 
   // The path may lead somewhere else at any moment, so it's opened once and nothing is changed by
@@ -40,7 +41,12 @@ pub fn save(path: Path, plates: [Plate], film: Film?, canvas: Canvas) {
     io.Folder.save_with,
   ]
 
-  claim before io.Folder.remove(changed, _, _) { io.Folder.lock(changed) returned _ }
+  // The inputs are looked for in that same folder, once no other run can change it.
+  claim before fail_if_holds_input(checked, _) { io.Folder.lock(checked) returned _ }
+  claim before io.Folder.remove(changed, _, _) {
+    io.Folder.lock(changed) returned _ and fail_if_holds_input(changed, inputs) returned _
+  }
+
   claim before io.Folder.save_with(changed, _, _, _, _) {
     io.Folder.lock(changed) returned _
       and every name in file_names() { io.Folder.remove(changed, name, true) returned _ }
@@ -66,8 +72,9 @@ pub fn save(path: Path, plates: [Plate], film: Film?, canvas: Canvas) {
   _lock = folder.lock()
 
   // A folder that was set aside while this run waited has a job that someone means to keep.
-  if not leads_to(path, folder) { fail Moved {} }
+  if not leads_to(path, folder) { fail Conflict.folder_moved }
 
+  fail_if_holds_input(folder, inputs)
   for name in file_names() { folder.remove(name) }
 
   for i, plate in plates {
@@ -83,4 +90,13 @@ pub fn save(path: Path, plates: [Plate], film: Film?, canvas: Canvas) {
 
 fn leads_to(path: Path, folder: io.Folder) -> Bool {
   io.stat(path) is some(now) and folder.stat() is some(opened) and now.is_same_file(opened)
+}
+
+// `would_replace` only looked at paths, which may lead to other files by now.
+fn fail_if_holds_input(folder: io.Folder, inputs: Inputs) {
+  for name in file_names() {
+    if folder.stat(name) is some(file) and inputs.name_of(file) is some(input) {
+      fail Conflict.would_replace(input)
+    }
+  }
 }

@@ -33,3 +33,12 @@ status=0
 # A job that's saved leaves just its five files.
 "$PROGRAM" black.ppm --out jobs/first --gray-replacement 0
 [ "$(ls -A jobs/first | tr '\n' ' ')" = 'black.svg cyan.svg magenta.svg preview.ppm yellow.svg ' ]
+
+# A pipe is let go once it's read. The curve's pipe opens only after that, and dd fails with no reader.
+mkfifo image curve
+"$PROGRAM" image --out jobs/piped --dot-gain curve &
+cat black.ppm > image
+status=0
+{ dd if=/dev/null of=image oflag=nonblock 2> /dev/null || status=$?; echo '50 68'; } > curve
+wait $!
+[ "$status" = 1 ]
