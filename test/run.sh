@@ -42,3 +42,15 @@ status=0
 { dd if=/dev/null of=image oflag=nonblock 2> /dev/null || status=$?; echo '50 68'; } > curve
 wait $!
 [ "$status" = 1 ]
+
+# A job is kept if its sizes can't be printed, and the run says so.
+status=0
+"$PROGRAM" black.ppm --out jobs/full --dpi 1 --ruling 20 --marks > /dev/full 2> message || status=$?
+[ "$status" = 1 ]
+grep -q "the job was saved, but its sizes couldn't be printed" message
+"$PROGRAM" black.ppm --out jobs/printed --dpi 1 --ruling 20 --marks > /dev/null
+diff -r jobs/printed jobs/full
+
+status=0
+"$PROGRAM" --help > /dev/full 2> /dev/null || status=$?
+[ "$status" = 1 ]
