@@ -226,6 +226,9 @@ fn report(exit_code: u8, message: Str) -> u8 {
 // Only a save can change the folder.
 claim never uses files except [files.read, output.save]
 
+// Any other way to print hides a failure until the end, where it looks like a crash.
+claim never uses Stdout except [io.write_stdout, cli.read]
+
 fn main() -> u8 {
   // So a run that's refused leaves it alone.
   claim if result == 2 { output.save never called }
