@@ -44,7 +44,9 @@ A job is refused as too large if either side is over 10,000 cells, or the two mu
 25,000,000. A side's length in cells is its pixels, times the ruling, divided by the dpi, unrounded
 and whatever the angles. A job right at a limit is made, and so is 48 by 72 inches at 85 lines.
 
-It exits with 2 for a bad option or input, and with 1 if it couldn't save.
+It exits with 2 for a bad option or input, and with 1 if it couldn't save or print. If a job is saved
+but its sizes can't be printed, as with standard output on a full disk or a closed pipe, it keeps the
+five files, says so on standard error and exits with 1.
 
 Runs in one folder take turns, and each keeps to that folder. Once its turn has come, a run saves all
 five files there and exits with 0, even if the folder is renamed or `--out` comes to lead somewhere
@@ -211,6 +213,7 @@ don't say that a run ends, or that it has enough memory or disk.
   separate model.
 - The label's words, the sizes that are printed, and that a label fits its place. That last supposes
   an ordinary monospace font, which the program that opens the SVG supplies.
+- That a run exits with 1, and keeps its job, if it can't print.
 - Reading options, images and curves, that good ones are accepted, the straight lines between
   measurements, the preview's scale, and drawing the preview.
 - That an input is never saved over, even if folders or links are moved, and that the folder's other

@@ -62,7 +62,7 @@ fn Options.angle(self, ink: Ink) -> Degrees {
 }
 
 // Each case holds the message for the user.
-type Failure = bad_input(Text) | not_saved(Text)
+type Failure = bad_input(Text) | not_saved(Text) | not_printed(Text)
 
 fn read_image(file: cli.File, edit inputs: Inputs) -> Image {
   bytes = inputs.read(file) catch e { fail Failure.bad_input(e.unquoted()) }
@@ -216,28 +216,41 @@ fn run(options: Options) {
     })
   }
 
-  if film is some(saved) { Console.print(saved.summary()) }
+  if film is some(saved) { print_sizes(saved) }
+}
+
+fn print_sizes(film: Film) {
+  io.write_stdout("{film.summary()}\n") catch e {
+    fail Failure.not_printed("the job was saved, but its sizes couldn't be printed: {e.unquoted()}")
+  }
 }
 
 fn report(exit_code: u8, message: Str) -> u8 {
   io.report(exit_code, "halftone: {system.unquoted_line(message)}")
 }
 
+// Prints the help, or what's wrong with the command line.
+fn report_usage(problem: cli.Error) -> u8 {
+  exit_code = cli.report(problem)
+  if Stdout.flush() is :failed(_) { return report(1, "the help couldn't be printed") }
+  exit_code
+}
+
 // Only a save can change the folder.
 claim never uses files except [files.read, output.save]
 
 // Any other way to print hides a failure until the end, where it looks like a crash.
-claim never uses Stdout except [io.write_stdout, cli.read]
+claim never uses Stdout except [io.write_stdout, cli.read, report_usage]
 
 fn main() -> u8 {
-  // So a run that's refused leaves it alone.
+  // So a run that's refused leaves the folder alone.
   claim if result == 2 { output.save never called }
 
-  options = cli.read<Options>("halftone") catch e { return cli.report(e) }
+  options = cli.read<Options>("halftone", prints_help: false) catch e { return report_usage(e) }
   run(options) catch failure {
     return match failure {
       :bad_input(message) => report(2, message)
-      :not_saved(message) => report(1, message)
+      :not_saved(message) | :not_printed(message) => report(1, message)
     }
   }
 

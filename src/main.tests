@@ -578,6 +578,16 @@ test "a job that isn't saved prints no sizes" with scenarios {
   })
 }
 
+test "a job is kept if nobody is left to read its sizes" with scenarios {
+  with_tool(() => {
+    process = start_command("in.ppm -o out --marks", has_piped_output: true)
+    process.close_output()
+    expect process.wait_for_exit(1m) == 1
+    expect process.stderr().contains("the job was saved, but its sizes couldn't be printed")
+    expect has_whole_job("out")
+  })
+}
+
 // Runs a job of five cells, whose black is 2, 3, 7, 50 and 97%.
 fn run_grays(options: Str) -> CommandResult {
   write_file("grays.ppm", "P3 5 1 100  98 98 98  97 97 97  93 93 93  50 50 50  3 3 3\n")
