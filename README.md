@@ -10,14 +10,23 @@ Build it with `stet build`. This makes a 3 by 2 inch card of six colors:
 
     printf 'P3 3 2 255  230 60 40  250 200 60  60 160 90  40 90 200  130 80 50  128 128 128' > card.ppm
     printf '25 38\n50 68\n75 88\n' > press.txt
-    tmp/main card.ppm --out tmp/card --dpi 1 --ruling 20 --gray-replacement 0.8 --dot-gain press.txt
+    tmp/main card.ppm --out tmp/card --dpi 1 --ruling 20 --dot-gain press.txt
 
 The folder gets `cyan.svg`, `magenta.svg`, `yellow.svg` and `black.svg`, which are film positives
 (black dots on a clear page) at the printed size. It also gets `preview.ppm`, which shows the four
 inks overprinted, with the dots spread as the press would spread them.
 
 Dark colors such as navy print lighter than the image, because the black dots overlap the other inks
-that they replace. A lower `--gray-replacement` helps.
+that they replace. A lower `--gray-replacement` darkens navy, but blacks and browns get lighter before
+they get darker. The preview's average colors are about these:
+
+| Image | 1 | 0.8 | 0.5 | 0 |
+|-|-|-|-|-|
+| Navy 0,0,128 | 71,60,110 | 65,53,107 | 49,38,96 | 1,1,66 |
+| Black 0,0,0 | 36,32,33 | 65,58,58 | 71,58,55 | 1,1,0 |
+| Brown 60,30,10 | 89,76,67 | 102,82,69 | 103,72,55 | 58,23,6 |
+
+Any value under 1, to four decimals, also takes the solid black off black type.
 
 | Option | Default | What it sets |
 |-|-|-|

@@ -695,3 +695,31 @@ test "however its path is spelled, a folder gets the job and keeps an input" wit
     expect saved_files("jobs/out") == saved_files("plain")
   })
 }
+
+// The average sample in the preview of a flat color.
+fn lightness(color: Str, gray_replacement: F64) -> Int {
+  write_file("flat.ppm", "P3 1 1 255 {color}")
+  expect run_command("flat.ppm -o out --dpi 1 --ruling 20 --gray-replacement {gray_replacement}")
+    == CommandResult {}
+  saved = read_file_bytes("out/preview.ppm") else panic("it wasn't saved")
+  samples = saved.last_items(3 * 120 * 120)
+  samples.sum(sample => Int(sample)) / samples.size
+}
+
+test "less gray replacement darkens navy, but first lightens black and brown" with scenarios {
+  with_tool(() => {
+    expect [0.0, 0.5, 0.8, 1.0].map(amount => lightness("0 0 128", amount)).is_sorted()
+
+    color = each("0 0 0", "60 30 10")
+    expect lightness(color, 0.0) < lightness(color, 1.0) < lightness(color, 0.8)
+  })
+}
+
+test "black is only solid if all gray is replaced" with scenarios {
+  with_tool(() => {
+    write_file("black.ppm", "P3 1 1 1  0 0 0")
+    amount = each("0.8", "0.9999", "1")
+    expect run_command("black.ppm -o out --dpi 45 --gray-replacement {amount}") == CommandResult {}
+    expect (radii()[3] == "0.7200") == (amount == "1")
+  })
+}
