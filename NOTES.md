@@ -41,8 +41,6 @@
   gray replacement is 1.
 - A cell whose center is off the image has no dot, and the dots that remain are cut at the edge. So a
   solid's outer edge is scalloped by about half a cell.
-- A cell samples one pixel, and doesn't average those that it covers. So a line that's thinner than a
-  cell can vanish.
 - All four screens have a cell centered on the image's middle pixel. Any angles are accepted, even
   equal ones.
 - `--dpi` and `--ruling` are from 0.01 to 100,000, which keeps the grid's arithmetic in range. A cell

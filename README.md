@@ -41,9 +41,14 @@ Any value under 1, to four decimals, also takes the solid black off black type.
 | `--marks` | off | Adds targets, trim marks, a strip of tints and a label to each film |
 | `--sheet` | none | Centers each film on a sheet of this size in inches, like `13x19` |
 
-The image may be plain (P3) or raw (P6), with up to 16 bits a sample. Each line of the curve's file
-has a patch's percent coverage on the plate, and then what it measured on paper: `50 68` means that a
-50% dot prints as 68%. A comma may separate the two, and `#` starts a comment.
+The image may be plain (P3) or raw (P6), with up to 16 bits a sample. Each dot is sized from just the
+one pixel at its cell's center, so **thin lines and dithered or already screened areas can vanish or
+fill in,** with no warning. Blur such an image to about a cell's width first. In pixels that's the dpi
+divided by the ruling, or 6 at 300 dpi and 50 lines.
+
+Each line of the curve's file has a patch's percent coverage on the plate, and then what it measured
+on paper: `50 68` means that a 50% dot prints as 68%. A comma may separate the two, and `#` starts a
+comment.
 
 Write both columns in percent. A curve is refused if a patch of 25% or more measured under 5%, which
 usually means that it's in fractions or densities. Not every curve in the wrong units can be spotted:
