@@ -2,11 +2,7 @@
 
 ## Open questions about the spec
 
-- **Should `--max-dot` cut a solid too?** The ticket says that a dot that's over it is cut down to it,
-  and doesn't mention solids. Rule 5 says that a solid stays solid, so it does: with `--max-dot 85`,
-  99% ink gets an 85% dot and 100% ink is still solid. That keeps black type and flat colors whole,
-  but a photograph's shadows jump from 85% to solid where they reach pure black. Cutting solids would
-  screen them all, type included, and rule 5 would have to change.
+None.
 
 ## Rules that must always hold
 
@@ -15,7 +11,7 @@
    lose just what black takes over.
 3. The center of each cell maps back to exactly one source pixel, and that pixel is inside the image.
 4. Asking for more ink never gives a smaller dot, whatever the press's dot gain and the dot limits.
-5. Bare paper stays bare and a solid stays solid, whatever the press's dot gain.
+5. Bare paper stays bare and a solid stays solid, whatever the press's dot gain and the dot limits.
 6. A screen has no holes and no doubled dots, at any angle.
 7. No folder ever holds plates from two different jobs, even if folders or links are moved during a
    run. A run changes just one folder, and if it exits with 0, it has saved all five files there.
