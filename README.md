@@ -62,10 +62,10 @@ It exits with 2 for a bad option or input, and with 1 if it couldn't save or pri
 but its sizes can't be printed, as with standard output on a full disk or a closed pipe, it keeps the
 five files, says so on standard error and exits with 1.
 
-Runs in one folder take turns, and each keeps to that folder. Once its turn has come, a run saves all
-five files there and exits with 0, even if the folder is renamed or `--out` comes to lead somewhere
-else. If that happens while it's still waiting, it changes nothing and exits with 1. So does a run that
-finds, when its turn comes, that its image or its curve has become one of the five files.
+Runs in one folder take turns, and each keeps to that folder. If the folder is moved, or `--out` comes
+to lead somewhere else, a run that has begun saving **still saves all five files in that same folder,**
+and exits with 0. A run that's still waiting its turn changes nothing, and exits with 1. So does one
+that finds, when its turn comes, that its image or its curve has become one of the five files.
 
 ## Dot limits
 
@@ -200,8 +200,8 @@ ruling and angle and are never compensated, so any job's strip will do, with or 
 - Nothing in it changes until the image and the curve have been read and accepted. A run that exits
   with 2 has changed no file and made no folder.
 - No file is saved until the last job's have been removed.
-- A run opens one folder, and removes and saves files only through it. A run that exits with 0 has
-  saved all five files there, unless it was just asked for `--help`.
+- A run opens one folder, and removes and saves files only through it. A job that exits with 0 has
+  saved its four plates and its preview there.
 
 These proofs start once the options, the image and the curve have been read. They stop at each dot's
 center and coverage, and at each mark's place, so **what's in the saved files is only tested.** They

@@ -140,6 +140,8 @@ fn run(options: Options) {
   }
 
   claim if succeeds { output.save returned _ }
+  claim output.save.calls.size <= 1
+  claim if fails Failure.bad_input(_) { output.save never called }
 
   // Only these checks stop a job, so there's no other limit on its size.
   claim if fails and output.save never called {
@@ -220,12 +222,16 @@ fn run(options: Options) {
 }
 
 fn print_sizes(film: Film) {
+  claim if fails { fails Failure.not_printed(_) }
+
   io.write_stdout("{film.summary()}\n") catch e {
     fail Failure.not_printed("the job was saved, but its sizes couldn't be printed: {e.unquoted()}")
   }
 }
 
 fn report(exit_code: u8, message: Str) -> u8 {
+  claim result == exit_code
+
   io.report(exit_code, "halftone: {system.unquoted_line(message)}")
 }
 
@@ -245,6 +251,9 @@ claim never uses Stdout except [io.write_stdout, cli.read, report_usage]
 fn main() -> u8 {
   // So a run that's refused leaves the folder alone.
   claim if result == 2 { output.save never called }
+
+  // Short of asking for help, 0 means that the job was saved.
+  claim if result == 0 { output.save returned _ or report_usage called }
 
   options = cli.read<Options>("halftone", prints_help: false) catch e { return report_usage(e) }
   run(options) catch failure {

@@ -30,9 +30,12 @@ pub fn would_replace(folder: Path, file: Path) -> Bool {
 pub fn save(path: Path, plates: [Plate], film: Film?, canvas: Canvas, inputs: Inputs) {
   proved require every plate in plates { job_size.measure(plate.job).may_be_made() }
 
-  // The path may lead somewhere else at any moment, so it's opened once and nothing is changed by
-  // it.
+  // The path may lead somewhere else at any moment, so all changes go through one open folder.
   claim io.Folder.open_or_create.calls.size <= 1
+  claim before io.Folder.lock(locked, _, _) {
+    any io.Folder.open_or_create(_) returned opened { opened == locked }
+  }
+
   claim never uses files except [
     files.read,
     io.Folder.open_or_create,
