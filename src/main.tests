@@ -310,6 +310,7 @@ fn link(at: Path, target: Path) {
 const file_operations = 150
 
 test "whatever is moved, and whenever, a run changes just one folder" with scenarios {
+  set_time_limit(120s)
   with_tool(() => {
     expect run_command("in.ppm -o out --ruling 60") == CommandResult {}
     new = saved_files()
@@ -417,6 +418,7 @@ test "a run doesn't save over a file that its image's path has come to name" wit
 }
 
 test "whatever is moved, and whenever, a run keeps its image and its curve" with scenarios {
+  set_time_limit(120s)
   with_tool(() => {
     (arguments, name, contents) = each(
       ("done/job/preview.ppm", "preview.ppm", card),
