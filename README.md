@@ -58,6 +58,8 @@ A job is refused as too large if either side is over 10,000 cells, or the two mu
 25,000,000. A side's length in cells is its pixels, times the ruling, divided by the dpi, unrounded
 and whatever the angles. A job right at a limit is made, and so is 48 by 72 inches at 85 lines.
 
+A run is refused if one of the five files is its image or its curve.
+
 It exits with 2 for a bad option or input, and with 1 if it couldn't save or print. If a job is saved
 but its sizes can't be printed, as with standard output on a full disk or a closed pipe, it keeps the
 five files, says so on standard error and exits with 1.
