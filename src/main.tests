@@ -17,26 +17,75 @@ fn with_tool(scene: fn()) {
   )
 }
 
+// Six colors, which are 3 by 2 inches at `--dpi 1`.
+const card = "P3 3 2 255  230 60 40  250 200 60  60 160 90  40 90 200  130 80 50  128 128 128"
+
+fn white_image(width: Int, height: Int) -> Text {
+  "P3 {width} {height} 1\n" + "1 1 1\n".repeat(width * height)
+}
+
+// These two jobs differ in every file.
+const first_job = "in.ppm -o out"
+const second_job = "in.ppm -o out --ruling 60 --gray-replacement 0"
+
+fn link(at: Path, target: Path) {
+  main_host().run_function(() => file_details.make_symlink(target, at))
+}
+
+fn refusal(message: Str) -> CommandResult {
+  CommandResult { exit_code: 2, stderr: "halftone: {message}\n" }
+}
+
+fn printed(line: Str) -> CommandResult { CommandResult { stdout: "{line}\n" } }
+
+const ink_names: List<Text> = ["cyan", "magenta", "yellow", "black"]
+
+type JobFiles = List<List<u8>?>
+
+const no_files: JobFiles = [none, none, none, none, none]
+
+fn saved_files(folder: Str = "out") -> JobFiles {
+  names = ink_names.map(ink => "{ink}.svg") + ["preview.ppm"]
+  names.map(name => read_file_bytes("{folder}/{name}"))
+}
+
+fn has_whole_job(folder: Str) -> Bool { saved_files(folder).all(file => file is not none) }
+
 fn plate_text(ink: Str) -> Text { read_file("out/{ink}.svg") else panic("{ink} wasn't saved") }
 
-// The radius of each plate's one dot, or "none".
-fn radii() -> List<Text> {
-  ["cyan", "magenta", "yellow", "black"].map(ink => {
-    (_, after) = plate_text(ink).cut_text(" r=\"")
-    Text((after else "none").cut('"').0)
+data Circle { x: F64, y: F64, radius: F64 }
+
+fn circles(ink: Str) -> List<Circle> {
+  plate_text(ink).lines().filter(line => line.starts_with("<circle")).map(line => {
+    Circle { x: number_at(line, "cx"), y: number_at(line, "cy"), radius: number_at(line, "r") }
   })
+}
+
+fn number_at(line: Str, attribute: Str) -> F64 {
+  (_, some(after)) = line.cut_text(" {attribute}=\"") else panic("a circle has no {attribute}")
+  after.cut('"').0.to_float() else panic("{attribute} isn't a number")
+}
+
+// The radius of each plate's one dot, or none if it's bare.
+fn radii() -> List<F64?> { ink_names.map(ink => circles(ink).first()?.radius) }
+
+// A film's text before its image, which has the marks, and from there on.
+fn marks_and_image(ink: Str) -> (Text, Text) {
+  saved = plate_text(ink)
+  (marks, some(image)) = saved.cut_text(`<clipPath id="image">`) else panic("{ink} has no image")
+  (marks, image)
 }
 
 test "gray replacement and dot gain size the dots" with scenarios {
   with_tool(() => {
     // The inks are 0, 20, 50 and 50 percent.
     expect run_command("in.ppm -o out --dpi 45") == CommandResult {}
-    expect radii() == ["none", "0.2523", "0.3989", "0.3989"]
+    expect radii() == [none, 0.2523, 0.3989, 0.3989]
 
     // They're 50, 70, 100 and 0 percent, which this press prints from 25, 55, 100 and 0.
     expect run_command("in.ppm -o out --dpi 45 --gray-replacement 0 --dot-gain press.txt")
       == CommandResult {}
-    expect radii() == ["0.2821", "0.4184", "0.7200", "none"]
+    expect radii() == [0.2821, 0.4184, 0.72, none]
   })
 }
 
@@ -51,19 +100,11 @@ test "each plate has its own angle" with scenarios {
   })
 }
 
-fn number_at(line: Str, attribute: Str) -> F64 {
-  (_, some(after)) = line.cut_text(" {attribute}=\"") else panic("a circle has no {attribute}")
-  after.cut('"').0.to_float() else panic("{attribute} isn't a number")
-}
-
 // Measures a saved screen as a printer would: the direction from the middle dot to its nearest
 // neighbor, from 0 to 90 degrees counterclockwise, and the distance to it.
 fn measured_screen(ink: Str, middle: F64) -> (F64, F64) {
-  circles = plate_text(ink).lines().filter(line => line.starts_with("<circle")).map(line => {
-    vec2(number_at(line, "cx") - middle, middle - number_at(line, "cy"))
-  })
-
-  neighbor = circles.filter(at => at.x > 0.0 and at.y >= 0.0).min_by(at => at.length())
+  offsets = circles(ink).map(circle => vec2(circle.x - middle, middle - circle.y))
+  neighbor = offsets.filter(at => at.x > 0.0 and at.y >= 0.0).min_by(at => at.length())
     else panic("{ink} has too few dots")
   (neighbor.y.atan2(neighbor.x).to_degrees(), neighbor.length())
 }
@@ -72,7 +113,7 @@ fn measured_screen(ink: Str, middle: F64) -> (F64, F64) {
 fn default_screens() -> List<(F64, F64)> {
   write_file("gray.ppm", "P3 21 21 2 " + "1 ".repeat(3 * 21 * 21))
   expect run_command("gray.ppm -o out --gray-replacement 0.5") == CommandResult {}
-  ["cyan", "magenta", "yellow", "black"].map(ink => measured_screen(ink, 10.5))
+  ink_names.map(ink => measured_screen(ink, 10.5))
 }
 
 test "the default screens are at 15, 75, 0 and 45 degrees, and 45 lines per inch" with scenarios {
@@ -107,10 +148,6 @@ test "the preview is saved beside the plates" with scenarios {
     expect run_command("red.ppm -o out") == CommandResult {}
     expect read_file_bytes("out/preview.ppm") == concat(["P6\n1 1\n255\n", [236, 0, 0]])
   })
-}
-
-fn refusal(message: Str) -> CommandResult {
-  CommandResult { exit_code: 2, stderr: "halftone: {message}\n" }
 }
 
 test "bad input is refused, and nothing is saved" with scenarios {
@@ -170,21 +207,8 @@ test "an input is never replaced" with scenarios {
   })
 }
 
-// These two jobs differ in every file.
-const first_job = "in.ppm -o out"
-const second_job = "in.ppm -o out --ruling 60 --gray-replacement 0"
-
 test "two jobs at once in one folder act as if one ran after the other" with scenarios {
   with_tool(() => check_concurrent(first_job, second_job))
-}
-
-type JobFiles = List<List<u8>?>
-
-const no_files: JobFiles = [none, none, none, none, none]
-
-fn saved_files(folder: Str = "out") -> JobFiles {
-  names = ["cyan.svg", "magenta.svg", "yellow.svg", "black.svg", "preview.ppm"]
-  names.map(name => read_file_bytes("{folder}/{name}"))
 }
 
 fn is_part_of(files: [List<u8>?], job: [List<u8>?]) -> Bool {
@@ -235,7 +259,7 @@ test "bad input leaves an earlier job as it was" with scenarios {
     write_file("falls.txt", "40 60\n50 55\n")
     expect run_command(first_job) == CommandResult {}
     first = saved_files()
-    expect first.all(file => file is not none)
+    expect has_whole_job("out")
 
     for (arguments, reason) in bad_jobs {
       outcome = run_command("{arguments} -o out --gray-replacement 0")
@@ -300,10 +324,6 @@ fn make_move(move: Move) -> (Text, Text) {
       ("done/job", "shop/job")
     }
   }
-}
-
-fn link(at: Path, target: Path) {
-  main_host().run_function(() => file_details.make_symlink(target, at))
 }
 
 // More than any run in these tests makes.
@@ -446,10 +466,6 @@ test "whatever is moved, and whenever, a run keeps its image and its curve" with
   })
 }
 
-fn white_image(width: Int, height: Int) -> Text {
-  "P3 {width} {height} 1\n" + "1 1 1\n".repeat(width * height)
-}
-
 test "a job that's too large doesn't cost the folder its last job" with scenarios {
   with_tool(() => {
     expect run_command(first_job) == CommandResult {}
@@ -463,8 +479,6 @@ test "a job that's too large doesn't cost the folder its last job" with scenario
     expect saved_files() == first
   })
 }
-
-const card = "P3 3 2 255  230 60 40  250 200 60  60 160 90  40 90 200  130 80 50  128 128 128"
 
 test "a curve may lose its fine dots" with scenarios {
   with_tool(() => {
@@ -483,10 +497,10 @@ test "a curve with fractions in its second column is refused" with scenarios {
 
     // This radius is a 6% dot's.
     expect run_command("gray.ppm -o out --dpi 45 --dot-gain percent.txt") == CommandResult {}
-    expect radii() == ["none", "none", "none", "0.1433"]
+    expect radii() == [none, none, none, 0.1433]
 
     outcome = run_command("gray.ppm -o out --dpi 45 --dot-gain fractions.txt")
-    expect radii() == ["none", "none", "none", "0.1433"]
+    expect radii() == [none, none, none, 0.1433]
     expect outcome.exit_code == 2
     expect outcome.stderr.contains("percentages")
   })
@@ -506,8 +520,6 @@ fn run_card(options: Str) -> CommandResult {
   write_file("card.ppm", card)
   run_command("card.ppm -o out --dpi 1 --ruling 20 {options}")
 }
-
-fn printed(line: Str) -> CommandResult { CommandResult { stdout: "{line}\n" } }
 
 test "a sheet has to hold the image, which isn't turned to fit" with scenarios {
   with_tool(() => {
@@ -538,7 +550,7 @@ test "a blank image still gets its marks" with scenarios {
     write_file("white.ppm", white_image(13, 1))
     expect run_command("white.ppm -o out --dpi 3 --marks")
       == printed("film 6.334x2.334 in, image 4.334x0.334 in")
-    saved = plate_text(each("cyan", "magenta", "yellow", "black"))
+    saved = plate_text(each(ink_names))
     expect saved.count(`r="125"`) == 4
     expect saved.count(`clip-path="url(#square`) == 8
     expect saved.count("</text>") == 1
@@ -553,13 +565,6 @@ test "marks allow a ruling of 300, and a sheet alone allows more" with scenarios
     expect run_command("in.ppm -o out --ruling 301 --sheet 1x1")
       == printed("film 1x1 in, image 0.004x0.004 in")
   })
-}
-
-// A film's text before its image, which has the marks, and from there on.
-fn marks_and_image(ink: Str) -> (Text, Text) {
-  saved = plate_text(ink)
-  (marks, some(image)) = saved.cut_text(`<clipPath id="image">`) else panic("{ink} has no image")
-  (marks, image)
 }
 
 test "a curve changes the image, and never the strip" with scenarios {
@@ -599,8 +604,7 @@ fn run_grays(options: Str) -> CommandResult {
 // Returns the x and the radius of each dot in black.svg.
 fn black_dots(options: Str) -> List<(F64, F64)> {
   expect run_grays("--ruling 1 --black-angle 0 {options}") == CommandResult {}
-  circles = plate_text("black").lines().filter(line => line.starts_with("<circle"))
-  circles.map(line => (number_at(line, "cx"), number_at(line, "r")))
+  circles("black").map(circle => (circle.x, circle.radius))
 }
 
 test "dots are held to --min-dot and --max-dot, after compensation" with scenarios {
@@ -637,7 +641,7 @@ test "--max-dot leaves a solid whole" with scenarios {
     // The inks are 50, 70, 100 and 0 percent.
     expect run_command("in.ppm -o out --dpi 45 --gray-replacement 0 --max-dot 50")
       == CommandResult {}
-    expect radii() == ["0.3989", "0.3989", "0.7200", "none"]
+    expect radii() == [0.3989, 0.3989, 0.72, none]
   })
 }
 
@@ -652,8 +656,6 @@ test "the dot limits change the image, and never the marks or the strip" with sc
     expect marks_and_image("black").1 != image
   })
 }
-
-fn has_whole_job(folder: Str) -> Bool { saved_files(folder).all(file => file is not none) }
 
 test "a folder's path may end in /." with scenarios {
   with_tool(() => {
@@ -722,6 +724,6 @@ test "black is only solid if all gray is replaced" with scenarios {
     write_file("black.ppm", "P3 1 1 1  0 0 0")
     amount = each("0.8", "0.9999", "1")
     expect run_command("black.ppm -o out --dpi 45 --gray-replacement {amount}") == CommandResult {}
-    expect (radii()[3] == "0.7200") == (amount == "1")
+    expect (radii()[3] == 0.72) == (amount == "1")
   })
 }
