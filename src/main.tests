@@ -1,14 +1,13 @@
 // These tests run the real main on a simulated machine.
 import file_details
 import sim
-import vectors { vec2 }
 import server/scenarios {
   CommandResult, check_concurrent, main_host, start_command, wait, read_file, read_file_bytes,
   run_command, write_file,
 }
 
 // Runs a test's commands on a machine that has a one-pixel brown image and a press's curve.
-fn with_tool(scene: fn()) {
+pub fn with_tool(scene: fn()) {
   scenarios.run(
     main,
     autostart: false,
@@ -18,44 +17,44 @@ fn with_tool(scene: fn()) {
 }
 
 // Six colors, which are 3 by 2 inches at `--dpi 1`.
-const card = "P3 3 2 255  230 60 40  250 200 60  60 160 90  40 90 200  130 80 50  128 128 128"
+pub const card = "P3 3 2 255  230 60 40  250 200 60  60 160 90  40 90 200  130 80 50  128 128 128"
 
-fn white_image(width: Int, height: Int) -> Text {
+pub fn white_image(width: Int, height: Int) -> Text {
   "P3 {width} {height} 1\n" + "1 1 1\n".repeat(width * height)
 }
 
 // These two jobs differ in every file.
-const first_job = "in.ppm -o out"
-const second_job = "in.ppm -o out --ruling 60 --gray-replacement 0"
+pub const first_job = "in.ppm -o out"
+pub const second_job = "in.ppm -o out --ruling 60 --gray-replacement 0"
 
-fn link(at: Path, target: Path) {
+pub fn link(at: Path, target: Path) {
   main_host().run_function(() => file_details.make_symlink(target, at))
 }
 
-fn refusal(message: Str) -> CommandResult {
+pub fn refusal(message: Str) -> CommandResult {
   CommandResult { exit_code: 2, stderr: "halftone: {message}\n" }
 }
 
-fn printed(line: Str) -> CommandResult { CommandResult { stdout: "{line}\n" } }
+pub fn printed(line: Str) -> CommandResult { CommandResult { stdout: "{line}\n" } }
 
-const ink_names: List<Text> = ["cyan", "magenta", "yellow", "black"]
+pub const ink_names: List<Text> = ["cyan", "magenta", "yellow", "black"]
 
-type JobFiles = List<List<u8>?>
+pub type JobFiles = List<List<u8>?>
 
-const no_files: JobFiles = [none, none, none, none, none]
+pub const no_files: JobFiles = [none, none, none, none, none]
 
-fn saved_files(folder: Str = "out") -> JobFiles {
+pub fn saved_files(folder: Str = "out") -> JobFiles {
   names = ink_names.map(ink => "{ink}.svg") + ["preview.ppm"]
   names.map(name => read_file_bytes("{folder}/{name}"))
 }
 
-fn has_whole_job(folder: Str) -> Bool { saved_files(folder).all(file => file is not none) }
+pub fn has_whole_job(folder: Str) -> Bool { saved_files(folder).all(file => file is not none) }
 
-fn plate_text(ink: Str) -> Text { read_file("out/{ink}.svg") else panic("{ink} wasn't saved") }
+pub fn plate_text(ink: Str) -> Text { read_file("out/{ink}.svg") else panic("{ink} wasn't saved") }
 
-data Circle { x: F64, y: F64, radius: F64 }
+pub data Circle { x: F64, y: F64, radius: F64 }
 
-fn circles(ink: Str) -> List<Circle> {
+pub fn circles(ink: Str) -> List<Circle> {
   plate_text(ink).lines().filter(line => line.starts_with("<circle")).map(line => {
     Circle { x: number_at(line, "cx"), y: number_at(line, "cy"), radius: number_at(line, "r") }
   })
@@ -67,87 +66,13 @@ fn number_at(line: Str, attribute: Str) -> F64 {
 }
 
 // The radius of each plate's one dot, or none if it's bare.
-fn radii() -> List<F64?> { ink_names.map(ink => circles(ink).first()?.radius) }
+pub fn radii() -> List<F64?> { ink_names.map(ink => circles(ink).first()?.radius) }
 
 // A film's text before its image, which has the marks, and from there on.
-fn marks_and_image(ink: Str) -> (Text, Text) {
+pub fn marks_and_image(ink: Str) -> (Text, Text) {
   saved = plate_text(ink)
   (marks, some(image)) = saved.cut_text(`<clipPath id="image">`) else panic("{ink} has no image")
   (marks, image)
-}
-
-test "gray replacement and dot gain size the dots" with scenarios {
-  with_tool(() => {
-    // The inks are 0, 20, 50 and 50 percent.
-    expect run_command("in.ppm -o out --dpi 45") == CommandResult {}
-    expect radii() == [none, 0.2523, 0.3989, 0.3989]
-
-    // They're 50, 70, 100 and 0 percent, which this press prints from 25, 55, 100 and 0.
-    expect run_command("in.ppm -o out --dpi 45 --gray-replacement 0 --dot-gain press.txt")
-      == CommandResult {}
-    expect radii() == [0.2821, 0.4184, 0.72, none]
-  })
-}
-
-test "each plate has its own angle" with scenarios {
-  with_tool(() => {
-    angles = "--cyan-angle 1 --magenta-angle -2 --yellow-angle 3.5 --black-angle 400"
-    expect run_command("in.ppm -o out --ruling 62.5 {angles}") == CommandResult {}
-    expect plate_text("cyan").contains("cyan plate, 62.5 lines per inch at 1 degrees")
-    expect plate_text("magenta").contains("at -2 degrees")
-    expect plate_text("yellow").contains("at 3.5 degrees")
-    expect plate_text("black").contains("at 400 degrees")
-  })
-}
-
-// Measures a saved screen as a printer would: the direction from the middle dot to its nearest
-// neighbor, from 0 to 90 degrees counterclockwise, and the distance to it.
-fn measured_screen(ink: Str, middle: F64) -> (F64, F64) {
-  offsets = circles(ink).map(circle => vec2(circle.x - middle, middle - circle.y))
-  neighbor = offsets.filter(at => at.x > 0.0 and at.y >= 0.0).min_by(at => at.length())
-    else panic("{ink} has too few dots")
-  (neighbor.y.atan2(neighbor.x).to_degrees(), neighbor.length())
-}
-
-// Runs a job with the default screens, on a gray that takes all four inks.
-fn default_screens() -> List<(F64, F64)> {
-  write_file("gray.ppm", "P3 21 21 2 " + "1 ".repeat(3 * 21 * 21))
-  expect run_command("gray.ppm -o out --gray-replacement 0.5") == CommandResult {}
-  ink_names.map(ink => measured_screen(ink, 10.5))
-}
-
-test "the default screens are at 15, 75, 0 and 45 degrees, and 45 lines per inch" with scenarios {
-  with_tool(() => {
-    for i, (angle, pitch) in default_screens() {
-      expect angle.is_near([15.0, 75.0, 0.0, 45.0][i], 0.01)
-      expect pitch.is_near(300.0 / 45.0, 0.001)
-    }
-
-    expect plate_text("cyan").contains(`width="0.07in" height="0.07in"`)
-  })
-}
-
-test "the default screens are far enough apart to avoid moiré" with scenarios {
-  with_tool(() => {
-    screens = default_screens()
-    yellow = 2
-    for a in 0..4 {
-      for b in 0..a {
-        // A square grid repeats every 90 degrees, which leaves 30 between three strong inks.
-        // Yellow is faint enough to fit between two of them.
-        turn = (screens[a].0 - screens[b].0).abs()
-        expect min(turn, 90.0 - turn) > if a == yellow or b == yellow { 14.99 } else { 29.99 }
-      }
-    }
-  })
-}
-
-test "the preview is saved beside the plates" with scenarios {
-  with_tool(() => {
-    write_file("red.ppm", "P3 1 1 1  1 0 0")
-    expect run_command("red.ppm -o out") == CommandResult {}
-    expect read_file_bytes("out/preview.ppm") == concat(["P6\n1 1\n255\n", [236, 0, 0]])
-  })
 }
 
 test "bad input is refused, and nothing is saved" with scenarios {
@@ -480,41 +405,6 @@ test "a job that's too large doesn't cost the folder its last job" with scenario
   })
 }
 
-test "a curve may lose its fine dots" with scenarios {
-  with_tool(() => {
-    write_file("card.ppm", card)
-    write_file("mesh.txt", "5 0\n24.99 0\n25 5\n50 45\n")
-    expect run_command("card.ppm -o out --dpi 1 --ruling 20 --dot-gain mesh.txt")
-      == CommandResult {}
-  })
-}
-
-test "a curve with fractions in its second column is refused" with scenarios {
-  with_tool(() => {
-    write_file("gray.ppm", "P3 1 1 255 230 230 230\n")
-    write_file("percent.txt", "25 38\n50 68\n75 88\n")
-    write_file("fractions.txt", "25 0.38\n50 0.68\n75 0.88\n")
-
-    // This radius is a 6% dot's.
-    expect run_command("gray.ppm -o out --dpi 45 --dot-gain percent.txt") == CommandResult {}
-    expect radii() == [none, none, none, 0.1433]
-
-    outcome = run_command("gray.ppm -o out --dpi 45 --dot-gain fractions.txt")
-    expect radii() == [none, none, none, 0.1433]
-    expect outcome.exit_code == 2
-    expect outcome.stderr.contains("percentages")
-  })
-}
-
-test "a preview whose cells are just six pixels across isn't enlarged further" with scenarios {
-  with_tool(() => {
-    write_file("gray.ppm", "P3 1 1 255 230 230 230\n")
-    expect run_command("gray.ppm -o out --dpi 1 --ruling 161") == CommandResult {}
-    saved = read_file_bytes("out/preview.ppm") else panic("it wasn't saved")
-    expect saved[..11].utf8() == "P6\n966 966\n"
-  })
-}
-
 // Runs a job on a 3 by 2 inch card.
 fn run_card(options: Str) -> CommandResult {
   write_file("card.ppm", card)
@@ -697,33 +587,5 @@ test "however its path is spelled, a folder gets the job and keeps an input" wit
     expect run_command("jobs/out/preview.ppm -o {folder} --ruling 60")
       == refusal("jobs/out/preview.ppm: saving in --out would replace it")
     expect saved_files("jobs/out") == saved_files("plain")
-  })
-}
-
-// The average sample in the preview of a flat color.
-fn lightness(color: Str, gray_replacement: F64) -> Int {
-  write_file("flat.ppm", "P3 1 1 255 {color}")
-  expect run_command("flat.ppm -o out --dpi 1 --ruling 20 --gray-replacement {gray_replacement}")
-    == CommandResult {}
-  saved = read_file_bytes("out/preview.ppm") else panic("it wasn't saved")
-  samples = saved.last_items(3 * 120 * 120)
-  samples.sum(sample => Int(sample)) / samples.size
-}
-
-test "less gray replacement darkens navy, but first lightens black and brown" with scenarios {
-  with_tool(() => {
-    expect [0.0, 0.5, 0.8, 1.0].map(amount => lightness("0 0 128", amount)).is_sorted()
-
-    color = each("0 0 0", "60 30 10")
-    expect lightness(color, 0.0) < lightness(color, 1.0) < lightness(color, 0.8)
-  })
-}
-
-test "black is only solid if all gray is replaced" with scenarios {
-  with_tool(() => {
-    write_file("black.ppm", "P3 1 1 1  0 0 0")
-    amount = each("0.8", "0.9999", "1")
-    expect run_command("black.ppm -o out --dpi 45 --gray-replacement {amount}") == CommandResult {}
-    expect (radii()[3] == 0.72) == (amount == "1")
   })
 }
