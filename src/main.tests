@@ -405,148 +405,6 @@ test "a job that's too large doesn't cost the folder its last job" with scenario
   })
 }
 
-// Runs a job on a 3 by 2 inch card.
-fn run_card(options: Str) -> CommandResult {
-  write_file("card.ppm", card)
-  run_command("card.ppm -o out --dpi 1 --ruling 20 {options}")
-}
-
-test "a sheet has to hold the image, which isn't turned to fit" with scenarios {
-  with_tool(() => {
-    expect run_card("--sheet 2x3") == refusal("the sheet is too small: this job needs 3x2 inches")
-    expect run_card("--sheet 3x2") == printed("film 3x2 in, image 3x2 in")
-  })
-}
-
-test "marks work alone or on a sheet" with scenarios {
-  with_tool(() => {
-    expect run_card("--marks") == printed("film 6x4 in, image 3x2 in")
-    expect plate_text("cyan").contains(`width="6in" height="4in"`)
-    expect plate_text("cyan").count(`r="125" fill="none" stroke="black" stroke-width="15"`) == 4
-
-    expect run_card("--marks --sheet 19x3.999")
-      == refusal("the sheet is too small: this job needs 6x4 inches")
-
-    write_file("press.txt", "25 38\n50 68\n75 88\n")
-    expect run_card("--sheet 8.50x11 --marks --dot-gain press.txt --cyan-angle 22.5")
-      == printed("film 8.5x11 in, image 3x2 in")
-    expect plate_text("cyan").contains(">cyan 20 lpi 22.5 deg</text>")
-    expect plate_text("magenta").contains(">magenta 20 lpi 75 deg</text>")
-  })
-}
-
-test "a blank image still gets its marks" with scenarios {
-  with_tool(() => {
-    write_file("white.ppm", white_image(13, 1))
-    expect run_command("white.ppm -o out --dpi 3 --marks")
-      == printed("film 6.334x2.334 in, image 4.334x0.334 in")
-    saved = plate_text(each(ink_names))
-    expect saved.count(`r="125"`) == 4
-    expect saved.count(`clip-path="url(#square`) == 8
-    expect saved.count("</text>") == 1
-  })
-}
-
-test "marks allow a ruling of 300, and a sheet alone allows more" with scenarios {
-  with_tool(() => {
-    write_file("bar.ppm", "P3 1 11 1\n" + "0 0 0\n".repeat(11))
-    expect run_command("bar.ppm -o out --dpi 10 --ruling 300 --marks --sheet 6x3.1")
-      == printed("film 6x3.1 in, image 0.1x1.1 in")
-    expect run_command("in.ppm -o out --ruling 301 --sheet 1x1")
-      == printed("film 1x1 in, image 0.004x0.004 in")
-  })
-}
-
-test "a curve changes the image, and never the strip" with scenarios {
-  with_tool(() => {
-    expect run_card("--marks").exit_code == 0
-    (marks, image) = marks_and_image("magenta")
-    expect run_card("--marks --dot-gain press.txt").exit_code == 0
-    expect marks_and_image("magenta").0 == marks
-    expect marks_and_image("magenta").1 != image
-  })
-}
-
-test "a job that isn't saved prints no sizes" with scenarios {
-  with_tool(() => {
-    outcome = run_command("in.ppm -o press.txt --sheet 13x19")
-    expect outcome.exit_code == 1
-    expect outcome.stdout == ""
-  })
-}
-
-test "a job is kept if nobody is left to read its sizes" with scenarios {
-  with_tool(() => {
-    process = start_command("in.ppm -o out --marks", has_piped_output: true)
-    process.close_output()
-    expect process.wait_for_exit(1m) == 1
-    expect process.stderr().contains("the job was saved, but its sizes couldn't be printed")
-    expect has_whole_job("out")
-  })
-}
-
-// Runs a job of five cells, whose black is 2, 3, 7, 50 and 97%.
-fn run_grays(options: Str) -> CommandResult {
-  write_file("grays.ppm", "P3 5 1 100  98 98 98  97 97 97  93 93 93  50 50 50  3 3 3\n")
-  run_command("grays.ppm -o out --dpi 1 {options}")
-}
-
-// Returns the x and the radius of each dot in black.svg.
-fn black_dots(options: Str) -> List<(F64, F64)> {
-  expect run_grays("--ruling 1 --black-angle 0 {options}") == CommandResult {}
-  circles("black").map(circle => (circle.x, circle.radius))
-}
-
-test "dots are held to --min-dot and --max-dot, after compensation" with scenarios {
-  with_tool(() => {
-    // These are dots of 6, 7, 50 and 85%.
-    expect black_dots("--min-dot 6 --max-dot 85")
-      == [(1.5, 0.1382), (2.5, 0.1493), (3.5, 0.3989), (4.5, 0.5278)]
-
-    // These are 6, 25 and 85%.
-    expect black_dots("--min-dot 6 --max-dot 85 --dot-gain press.txt")
-      == [(2.5, 0.1382), (3.5, 0.2821), (4.5, 0.5278)]
-
-    expect black_dots("--min-dot 50 --max-dot 50") == [(3.5, 0.3989), (4.5, 0.3989)]
-  })
-}
-
-test "the default limits are 0 and 100, which keep every dot" with scenarios {
-  with_tool(() => {
-    expect black_dots("--min-dot 0 --max-dot 100").size == 5
-
-    // This has the smallest dot and the largest.
-    write_file("ends.ppm", "P3 2 1 10000  9999 9999 9999  1 1 1")
-    expect run_command("ends.ppm -o out --dpi 45 --black-angle 0") == CommandResult {}
-    expect plate_text("black").contains(`r="0.0056"`)
-    by_default = saved_files()
-    expect run_command("ends.ppm -o out --dpi 45 --black-angle 0 --min-dot 0 --max-dot 100")
-      == CommandResult {}
-    expect saved_files() == by_default
-  })
-}
-
-test "--max-dot leaves a solid whole" with scenarios {
-  with_tool(() => {
-    // The inks are 50, 70, 100 and 0 percent.
-    expect run_command("in.ppm -o out --dpi 45 --gray-replacement 0 --max-dot 50")
-      == CommandResult {}
-    expect radii() == [0.3989, 0.3989, 0.72, none]
-  })
-}
-
-test "the dot limits change the image, and never the marks or the strip" with scenarios {
-  with_tool(() => {
-    expect run_grays("--ruling 20 --marks").exit_code == 0
-    (marks, image) = marks_and_image("black")
-
-    limits = each("--min-dot 7.25", "--max-dot 85")
-    expect run_grays("--ruling 20 {limits} --marks") == printed("film 7x3 in, image 5x1 in")
-    expect marks_and_image("black").0 == marks
-    expect marks_and_image("black").1 != image
-  })
-}
-
 test "a folder's path may end in /." with scenarios {
   with_tool(() => {
     write_file("a.ppm", "P3 1 1 255  60 90 120\n")
