@@ -254,6 +254,33 @@ fn make_move(move: Move) -> (Text, Text) {
 // More than any run in these tests makes.
 const file_operations = 150
 
+data MovedRun {
+  outcome: CommandResult,
+  move: Move?,     // It's none if the run ended first.
+  shop_job: Text,  // Where shop/job is now.
+  done_job: Text,  // Where done/job is now.
+}
+
+// Runs a job in shop/current. The test is repeated with each move before each file operation.
+fn run_during_move(arguments: Str) -> MovedRun {
+  link("shop/current", "job")
+  link("done/current", "job")
+
+  move = each(Move.all)
+  operation = each(1..=file_operations)
+  (outcome, moved) = sim.pause_at_file_operation(
+    operation,
+    1m,
+    () => run_command("{arguments} -o shop/current"),
+    _ => main_host().run_function(() => make_move(move)),
+  )
+
+  if operation == file_operations { expect moved is none }
+
+  (shop_job, done_job) = moved else ("shop/job", "done/job")
+  MovedRun { outcome, move: moved.map(_ => move), shop_job, done_job }
+}
+
 test "whatever is moved, and whenever, a run changes just one folder" with scenarios {
   set_time_limit(120s)
   with_tool(() => {
@@ -262,29 +289,16 @@ test "whatever is moved, and whenever, a run changes just one folder" with scena
     expect run_command("in.ppm -o shop/job") == CommandResult {}
     expect run_command("in.ppm -o done/job --ruling 30") == CommandResult {}
     (earlier, finished) = (saved_files("shop/job"), saved_files("done/job"))
-    link("shop/current", "job")
-    link("done/current", "job")
 
-    move = each(Move.all)
-    operation = each(1..=file_operations)
-    (outcome, moved) = sim.pause_at_file_operation(
-      operation,
-      1m,
-      () => run_command("in.ppm -o shop/current --ruling 60"),
-      _ => main_host().run_function(() => make_move(move)),
-    )
-
-    if operation == file_operations { expect moved is none }
-
-    (first, second) = moved else ("shop/job", "done/job")
-    var folders: List<(Text, JobFiles)> = [(first, earlier), (second, finished)]
-    if moved is not none and move == :replace { folders.push(("shop/job", no_files)) }
+    seen = run_during_move("in.ppm --ruling 60")
+    var folders: List<(Text, JobFiles)> = [(seen.shop_job, earlier), (seen.done_job, finished)]
+    if seen.move == :replace { folders.push(("shop/job", no_files)) }
 
     changed = folders.filter(((folder, had)) => saved_files(folder) != had)
-    if outcome.exit_code == 0 {
+    if seen.outcome.exit_code == 0 {
       expect changed.map(((folder, _)) => saved_files(folder)) == [new]
     } else {
-      expect moved is not none and outcome.exit_code == 1
+      expect seen.move is not none and seen.outcome.exit_code == 1
       expect changed.is_empty()
     }
   })
@@ -372,22 +386,10 @@ test "whatever is moved, and whenever, a run keeps its image and its curve" with
 
     write_file("done/job/{name}", contents)
     write_file("shop/job/notes.txt", "")
-    link("shop/current", "job")
-    link("done/current", "job")
 
-    move = each(Move.all)
-    operation = each(1..=file_operations)
-    (outcome, moved) = sim.pause_at_file_operation(
-      operation,
-      1m,
-      () => run_command("{arguments} -o shop/current"),
-      _ => main_host().run_function(() => make_move(move)),
-    )
-
-    if operation == file_operations { expect moved is none }
-    if moved is none { expect outcome == CommandResult {} }
-    (_, folder) = moved else ("shop/job", "done/job")
-    expect read_file("{folder}/{name}") == contents
+    seen = run_during_move(arguments)
+    if seen.move is none { expect seen.outcome == CommandResult {} }
+    expect read_file("{seen.done_job}/{name}") == contents
   })
 }
 
