@@ -14,9 +14,12 @@ test "a job leaves the folder's other files alone" with scenarios {
 test "an input is never replaced" with scenarios {
   with_tool(() => {
     expect run_command("in.ppm -o out") == CommandResult {}
-    write_file("out/black.svg", "50 70")
-    expect run_command("out/preview.ppm -o out")
+    first = saved_files()
+    expect run_command("out/preview.ppm -o out --gray-replacement 0")
       == refusal("out/preview.ppm: saving in --out would replace it")
+    expect saved_files() == first
+
+    write_file("out/black.svg", "50 70")
     expect run_command("in.ppm -o out --dot-gain out/black.svg")
       == refusal("out/black.svg: saving in --out would replace it")
     expect read_file("out/black.svg") == "50 70"
