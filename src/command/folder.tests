@@ -26,6 +26,16 @@ test "an input is never replaced" with scenarios {
   })
 }
 
+test "a curve that has a plate's name is kept, even in a folder with no job" with scenarios {
+  with_tool(() => {
+    write_file("out/black.svg", "50 70\n")
+    had = saved_files()
+    expect run_command("in.ppm -o out --dot-gain out/black.svg")
+      == refusal("out/black.svg: saving in --out would replace it")
+    expect saved_files() == had
+  })
+}
+
 test "two jobs at once in one folder act as if one ran after the other" with scenarios {
   with_tool(() => check_concurrent(first_job, second_job))
 }

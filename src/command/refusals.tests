@@ -5,6 +5,8 @@ import ../main { first_job, has_whole_job, refusal, saved_files, white_image, wi
 
 fn write_bad_inputs() {
   write_file("short.ppm", "P6 2 1 255 abcde")
+  write_file("short_plain.ppm", "P3 2 1 255  60 90 120\n")
+  write_file("windows.ppm", "P6\r\n1 1\r\n255\r\nabc")
   write_file("bright.ppm", "P3 2 1 7  0 0 0  0 0 8")
   write_file("extra.ppm", "P3 1 1 7  0 0 0  0")
   write_file("card.ppm", white_image(3, 2))
@@ -15,6 +17,11 @@ fn write_bad_inputs() {
   write_file("fractions.txt", "0.5 0.68")
   write_file("light.txt", "50 45\n25 4.99\n")
   write_file("falls.txt", "40 60\n50 55\n")
+  write_file("dips.txt", "40 60\n52.5 59\n")
+}
+
+fn not_a_percentage(option: Str) -> Text {
+  "{option} has to be a percentage: a plain number with at most two decimals (see --help)"
 }
 
 fn too_large(inches: Str) -> Text {
@@ -28,6 +35,10 @@ const bad_jobs: List<(Text, Text)> = [
   ("missing.ppm", "missing.ppm: no such file or folder"),
   ("press.txt", "press.txt: it isn't a PPM image, which starts with P3 or P6"),
   ("short.ppm", "short.ppm: it ends before its last pixel"),
+  (
+    "windows.ppm",
+    "windows.ppm: it's unclear where its pixels start: put just one blank before them, and none after",
+  ),
   ("bright.ppm", "bright.ppm: a sample isn't a whole number from 0 to the image's maximum value"),
   ("extra.ppm", "extra.ppm: it has more data after its last pixel"),
 
@@ -43,6 +54,7 @@ const bad_jobs: List<(Text, Text)> = [
     "fractions.txt: it has no measurement above 1%: write percentages, as in 50 68",
   ),
   ("in.ppm --dot-gain falls.txt", "falls.txt: 50% prints lighter than a smaller dot does"),
+  ("in.ppm --dot-gain dips.txt", "dips.txt: 52.5% prints lighter than a smaller dot does"),
   (
     "in.ppm --dot-gain light.txt",
     "light.txt: 25% measured under 5%: write percentages, as in 50 68",
@@ -52,13 +64,12 @@ const bad_jobs: List<(Text, Text)> = [
   ("in.ppm --dpi 0", "--dpi: has to be from 0.01 to 100000 (see --help)"),
   ("in.ppm --min-dot 85", "--min-dot: has to be from 0 to 50 (see --help)"),
   ("in.ppm --max-dot 0.85", "--max-dot: has to be from 50 to 100 (see --help)"),
-  (
-    "in.ppm --max-dot 85%",
-    "--max-dot has to be a percentage: a plain number with at most two decimals (see --help)",
-  ),
+  ("in.ppm --min-dot 5%", not_a_percentage("--min-dot")),
+  ("in.ppm --max-dot 85%", not_a_percentage("--max-dot")),
   (
     "in.ppm --sheet 13x19.0000",
-    "--sheet has to be like 13x19: two plain numbers from 1 to 200, with at most three decimals (see --help)",
+    "--sheet has to be like 13x19: two plain numbers from 1 to 200, with at most three decimals "
+      + "(see --help)",
   ),
 
   // Sizes. The banner's cells are six pixels, so it's a sixth of a cell too long.
@@ -75,6 +86,13 @@ const bad_jobs: List<(Text, Text)> = [
     "the sheet is too small: this job needs 6x4 inches",
   ),
   ("card.ppm --ruling 300.5 --marks", "with --marks, --ruling can't be over 300"),
+
+  // Of several faults, the image's is reported first, and then the job's size.
+  (
+    "short_plain.ppm --dpi 1 --ruling 5001 --marks --sheet 1x1",
+    "short_plain.ppm: it ends before its last pixel",
+  ),
+  ("in.ppm --dpi 1 --ruling 5001 --marks --sheet 1x1", too_large("1 by 1")),
   ("in.ppm --dpi 1 --ruling 5001 --sheet 1x1", too_large("1 by 1")),
   ("tall.ppm --dpi 1 --ruling 20 --sheet 13x19", too_large("1 by 501")),
 ]
