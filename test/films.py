@@ -1,5 +1,5 @@
 #!/usr/bin/env python3
-"""Measures the films that --marks and --sheet make against a model that's written from the ticket."""
+"""Measures saved films against a model of README.md's "Marks and sheets" section."""
 import math
 import os
 import random
@@ -9,7 +9,8 @@ import xml.etree.ElementTree as xml
 from fractions import Fraction
 from pathlib import Path
 
-INKS = ["cyan", "magenta", "yellow", "black"]
+from model import INKS, covered_share
+
 TINTS = [0.05, 0.1, 0.25, 0.5, 0.75, 0.9, 0.95, 1]
 
 
@@ -86,12 +87,6 @@ def check_shared_marks(lines, rings, left, top, right, bottom):
     wanted += [(x - half, a, x + half, b) for a, b, x in upright]
     assert len(lines) == 16 and all(any(near(line, each) for line in lines) for each in wanted)
     assert len(rings) == 4 and all(any(near(ring, (*at, 0.125, 0.015)) for ring in rings) for at in targets)
-
-
-def covered_share(r):
-    """The area of a unit cell within r of its center."""
-    angle = math.acos(0.5 / r) if r > 0.5 else 0
-    return 1 if r >= math.sqrt(0.5) else math.tan(angle) + r * r * (math.pi - 4 * angle)
 
 
 def check_square(dots, box, tint, ruling, angle):

@@ -7,7 +7,8 @@ import random
 import subprocess
 import xml.etree.ElementTree as xml
 
-INKS = ["cyan", "magenta", "yellow", "black"]
+from model import INKS, covered_share
+
 NO_GAIN = [(0, 0), (100, 100)]
 PRESS = [(0, 0), (10, 19), (50, 71), (80, 94), (100, 100)]
 
@@ -37,14 +38,6 @@ def hold_to_limits(dot, options):
     if dot < smallest:
         return smallest
     return largest if dot > largest else dot
-
-
-def covered_share(r):
-    """The area of a unit cell within r of its center: eight triangles and the sectors between."""
-    if r >= math.sqrt(0.5):
-        return 1
-    angle = math.acos(0.5 / r) if r > 0.5 else 0
-    return math.tan(angle) + r * r * (math.pi - 4 * angle)
 
 
 def check_plate(ink, width, height, raster, options, curve):
