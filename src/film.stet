@@ -1,7 +1,7 @@
 // The page that a plate is drawn on, when it's more than the image alone. Lengths are in mils,
 // which are thousandths of an inch.
 import ./job_size { JobSize }
-import ./plate { PerInch }
+import ./per_inch { PerInch }
 import ./ppm { Side }
 import ./sheet { Inches, Sheet, show_size }
 
@@ -30,7 +30,7 @@ fn Length.of_pixels(pixels: Side, dpi: PerInch) -> Length {
   }
 
   mils = F64(pixels) * mils_per_inch / dpi
-  rounded_up = if job_size.whole(dpi) is some(whole_dpi) {
+  rounded_up = if per_inch.whole(dpi) is some(whole_dpi) {
     (pixels * 1000).ceil_div(whole_dpi)
   } else {
     round_up(mils)
@@ -91,7 +91,7 @@ pub data TooSmall { needed: Extent }
 
 // Whether this many pixels fit in this many mils. It's exact if the dpi is a whole number.
 pub spec fn side_fits(pixels: Side, dpi: PerInch, mils: Int) -> Bool {
-  if job_size.whole(dpi) is some(whole_dpi) {
+  if per_inch.whole(dpi) is some(whole_dpi) {
     pixels * 1000 <= mils * whole_dpi
   } else {
     (F64(pixels) * 1000.0 / dpi).ceil() <= F64(mils)

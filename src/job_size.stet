@@ -1,6 +1,7 @@
 // How large a job is, and how large it may be. A slip in --dpi or --ruling could otherwise fill the
 // disk or the memory.
-import ./plate { Job, PerInch }
+import ./job { Job }
+import ./per_inch { PerInch, WholePerInch, whole }
 import ./ppm { Side }
 import ./screen
 
@@ -62,15 +63,6 @@ spec fn JobSize.fits_exactly(self, dpi: Int, ruling: Int) -> Bool {
   @width * ruling <= 10_000 * dpi
     and @height * ruling <= 10_000 * dpi
     and (@width * ruling) * (@height * ruling) <= 25_000_000 * dpi * dpi
-}
-
-pub type WholePerInch = Int where 1 <= it <= 100_000
-
-pub fn whole(rate: PerInch) -> WholePerInch? {
-  claim every number: WholePerInch { (result == number) == (F64(number) == rate) }
-
-  number = try WholePerInch.of(try rate.to_int())
-  if F64(number) == rate { number } else { none }
 }
 
 // What the screens and the preview need to know of a job that's made.

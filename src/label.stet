@@ -1,6 +1,6 @@
 // The words that say which plate a film is.
 import ./inks { Ink }
-import ./plate { PerInch }
+import ./per_inch { PerInch }
 import ./screen { Degrees }
 
 type Hundredths = Decimal(2)

@@ -8,9 +8,11 @@ import ./dot_limits { DotLimits, MaxDot, MinDot, no_max, no_min }
 import ./film { Film }
 import ./inks { Fraction, Ink }
 import ./inputs { Inputs }
+import ./job { Job }
 import ./job_size { max_area, max_side }
 import ./output
-import ./plate { Job, PerInch, Plate }
+import ./per_inch { PerInch }
+import ./plate { Plate }
 import ./ppm { Image }
 import ./preview { Canvas }
 import ./screen { Degrees }

@@ -1,33 +1,10 @@
 // One ink's plate: its screen, with a dot in each cell that's sized from the image.
 import shading
 import ./coverage { Coverage, solid }
-import ./dot_gain { Curve }
-import ./dot_limits { DotLimits }
-import ./inks { Color, Fraction, Ink }
+import ./inks { Ink }
+import ./job { Job }
 import ./job_size
-import ./ppm { Image, Side }
 import ./screen { Cell, Degrees, Index, Point, Screen }
-
-// The range is far wider than any press's or scanner's, and keeps their ratio a valid Pitch.
-pub type PerInch = F64 where 0.01 <= it <= 100_000.0, "has to be from 0.01 to 100000"
-
-// What the four plates have in common.
-pub data Job {
-  image: Image,
-  dpi: PerInch,
-  ruling: PerInch,
-  gray_replacement: Fraction,
-  curve: Curve,
-  dot_limits: DotLimits,
-}
-
-// The length of a cell's side, in source pixels.
-pub fn Job.pitch(self) -> screen.Pitch { @dpi / @ruling }
-
-// The printed length of this many pixels, as it's shown.
-pub fn Job.inches(self, pixels: Side) -> Text {
-  (F64(pixels) / @dpi).round_to(6).without_exponent()
-}
 
 pub data Dot { center: Point, coverage: Coverage }
 
@@ -53,20 +30,6 @@ pub fn Plate.new(job: Job, ink: Ink, angle: Degrees) -> Plate {
     angle,
     screen: Screen.new(job.image.width, job.image.height, job.pitch(), angle),
   }
-}
-
-// The pixel that a position on the page is in, along one side.
-spec fn pixel_under(position: F64, side: Side) -> Int {
-  claim 0 <= result < side
-  claim every pixel in 0..side {
-    if F64(pixel) <= position < F64(pixel) + 1.0 { result == pixel }
-  }
-
-  (position.to_int() else 0).clamp(0, side - 1)
-}
-
-pub spec fn Job.color_under(self, point: Point) -> Color {
-  @image.color_at(pixel_under(point.x, @image.width), pixel_under(point.y, @image.height))
 }
 
 // The compensated value of this plate's ink at the pixel under a point, held to the dot limits.

@@ -1,3 +1,4 @@
+import ./dot_limits { DotLimits }
 import ./samples { gaining_press, job_of }
 
 // Lists each dot's x, y and coverage.

@@ -3,8 +3,9 @@ import parallel
 import shading { Rgb, rgb, white }
 import ./dot_size
 import ./inks { Ink }
+import ./job { Job }
 import ./job_size
-import ./plate { Job, Plate }
+import ./plate { Plate }
 import ./ppm { Side }
 import ./screen
 

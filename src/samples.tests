@@ -1,7 +1,7 @@
 // Jobs for other modules' tests.
 import ./dot_gain { Curve, Measurement }
 import ./dot_limits
-import ./plate { Job }
+import ./job { Job }
 import ./ppm
 
 // The press prints a 50% dot as 70%.

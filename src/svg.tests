@@ -1,5 +1,5 @@
+import ./job { Job }
 import ./job_size
-import ./plate { Job }
 import ./samples { job_of }
 import ./sheet { Sheet }
 

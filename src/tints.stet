@@ -5,7 +5,8 @@ import ./coverage { Coverage }
 import ./dot_size
 import ./film { mils_per_inch }
 import ./marks { square_side }
-import ./plate { Dot, PerInch }
+import ./per_inch { PerInch }
+import ./plate { Dot }
 import ./screen { Degrees, Pitch, Point, Screen }
 
 // The squares' tints, from left to right.
