@@ -1,9 +1,9 @@
 // Draws a film's marks as SVG elements, in mils from the film's center.
+import ./dots_svg
 import ./film { Film }
 import ./label
 import ./marks { Area }
 import ./plate { Plate }
-import ./svg
 import ./tints
 
 pub fn draw(film: Film, plate: Plate) -> Text {
@@ -34,7 +34,7 @@ fn strip(film: Film, plate: Plate) -> Text {
     text.add("""
       <clipPath id="square{index}">{rectangle(square)}</clipPath>
       <g clip-path="url(#square{index})">
-      {svg.circles(dots, tints.pitch(ruling))}</g>
+      {dots_svg.circles(dots, tints.pitch(ruling))}</g>
 
       """)
   }

@@ -1,8 +1,8 @@
 // Draws a plate as a film positive: black dots on a clear page, at the size that it's printed.
-import ./dot_size
+import ./dots_svg
 import ./film { Film, mils_per_inch }
 import ./marks_svg
-import ./plate { Dot, Plate }
+import ./plate { Plate }
 
 const cells_per_strip = 32.0
 
@@ -37,7 +37,7 @@ pub fn write<E>(plate: Plate, film: Film?, add: fn([u8]) fails E) {
     }
 
     bottom = min(top + cells_per_strip * job.pitch(), F64(height))
-    add(circles(plate.dots_between(top, bottom), job.pitch()))
+    add(dots_svg.circles(plate.dots_between(top, bottom), job.pitch()))
     top = bottom
   }
 
@@ -75,25 +75,4 @@ fn film_opening(plate: Plate, film: Film) -> Text {
     <g clip-path="url(#image)">
 
     """
-}
-
-// `pitch` is the length of a cell's side, in the same units as the dots' centers.
-pub fn circles(dots: [Dot], pitch: F64) -> Text {
-  places = decimal_places(pitch)
-  var text = ""
-  for dot in dots {
-    x = dot.center.x.to_fixed(places)
-    y = dot.center.y.to_fixed(places)
-    radius = (dot_size.radius(dot.coverage) * pitch).to_fixed(places)
-    text.add("<circle cx=\"{x}\" cy=\"{y}\" r=\"{radius}\"/>\n")
-  }
-
-  text
-}
-
-// Enough that rounding moves nothing by more than a ten-thousandth of a cell.
-fn decimal_places(pitch: F64) -> Int {
-  var places = 1
-  while 0.5 / (10.0).powi(places) > pitch / 10_000.0 { places += 1 }
-  places
 }

@@ -50,10 +50,3 @@ test "a tall plate has each of its dots once" {
   expect lines.size == plate.dots_between(0.0, 20.0).size
   expect Set.of(lines).size == lines.size
 }
-
-test decimal_places {
-  1e-7 => 11
-  1.0  => 4
-  6.0  => 3
-  1e7  => 1
-}
