@@ -25,7 +25,8 @@ pub fn write<E>(plate: Plate, film: Film?, add: fn([u8]) fails E) {
 
   job = plate.job
   height = job.image.height
-  add(if film is some(page) { film_opening(plate, page) } else { image_opening(plate) })
+  frame = if film is some(drawn_on) { film_frame(plate, drawn_on) } else { image_frame(plate) }
+  add(frame.opening)
 
   var top = 0.0
   while top < F64(height) {
@@ -41,32 +42,37 @@ pub fn write<E>(plate: Plate, film: Film?, add: fn([u8]) fails E) {
     top = bottom
   }
 
-  add(if film is none { "</g>\n</svg>\n" } else { "</g>\n</g>\n</g>\n</svg>\n" })
+  add(frame.closing)
 }
+
+// All that comes before the image's dots, and the tags that close it after them.
+data Frame { opening: Text, closing: Text }
 
 fn title(plate: Plate) -> Text {
   "<title>{plate.ink.name} plate, {plate.job.ruling} lines per inch at {plate.angle} degrees</title>"
 }
 
-fn image_opening(plate: Plate) -> Text {
+fn image_frame(plate: Plate) -> Frame {
   job = plate.job
   (width, height) = (job.image.width, job.image.height)
-  """
+  opening = """
     <svg xmlns="http://www.w3.org/2000/svg" width="{job.inches(width)}in" height="{job.inches(height)}in" viewBox="0 0 {width} {height}">
     {title(plate)}
     <g fill="black">
 
     """
+
+  Frame { opening, closing: "</g>\n</svg>\n" }
 }
 
 // A film is drawn in mils from its center. The image's dots go in a group that counts in pixels
 // and cuts them at its edge, so that they're written just as they are without a film.
-fn film_opening(plate: Plate, film: Film) -> Text {
+fn film_frame(plate: Plate, film: Film) -> Frame {
   (width, height) = (film.page.width.mils, film.page.height.mils)
   (left, top) = (-film.half_image_width(), -film.half_image_height())
   job = plate.job
   marks = if film.has_marks { marks_svg.draw(film, plate) } else { "" }
-  """
+  opening = """
     <svg xmlns="http://www.w3.org/2000/svg" width="{width / mils_per_inch}in" height="{height / mils_per_inch}in" viewBox="0 0 {width} {height}">
     {title(plate)}
     <g fill="black" transform="translate({width / 2.0} {height / 2.0})">
@@ -75,4 +81,6 @@ fn film_opening(plate: Plate, film: Film) -> Text {
     <g clip-path="url(#image)">
 
     """
+
+  Frame { opening, closing: "</g>\n</g>\n</g>\n</svg>\n" }
 }
