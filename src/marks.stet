@@ -68,7 +68,7 @@ pub fn square(film: Film, ink: Ink, index: Int) -> Area {
 
 pub fn label_area(film: Film, ink: Ink) -> Area { own_area(film, ink, label_from, label_to) }
 
-// A band that's as long as the strip, in the ink's own corner, so that it prints in one ink.
+// An area that's as long as the strip, in the ink's own corner, so that it prints in one ink.
 fn own_area(film: Film, ink: Ink, from: F64, to: F64) -> Area {
   y = film.half_image_height()
   (left, right) = match ink {

@@ -82,7 +82,7 @@ fn Plate.dot_in(self, cell: Cell) -> Dot {
 pub fn Plate.dots_between(self, top: F64, bottom: F64) -> List<Dot> {
   // Each dot is at a cell's center, and is sized from the pixel under it.
   claim every dot in result {
-    @screen.is_in_strip(dot.center, top, bottom)
+    @screen.is_in_band(dot.center, top, bottom)
       and @screen.is_a_center(dot.center)
       and dot.coverage == @coverage_under(dot.center)
       and dot.coverage > 0
@@ -92,7 +92,7 @@ pub fn Plate.dots_between(self, top: F64, bottom: F64) -> List<Dot> {
   claim every column: Index {
     every row: Index {
       center = @screen.center_of(column, row)
-      if @screen.is_in_strip(center, top, bottom) and @coverage_under(center) > 0 {
+      if @screen.is_in_band(center, top, bottom) and @coverage_under(center) > 0 {
         any dot in result { identical(dot.center, center) }
       }
     }

@@ -141,7 +141,7 @@ pub spec fn Screen.is_a_center(self, point: Point) -> Bool {
   }
 }
 
-pub spec fn Screen.is_in_strip(self, point: Point, top: F64, bottom: F64) -> Bool {
+pub spec fn Screen.is_in_band(self, point: Point, top: F64, bottom: F64) -> Bool {
   @is_on_page(point) and top <= point.y < bottom
 }
 
@@ -149,7 +149,7 @@ pub spec fn has_cell(cells: [Cell], column: Int, row: Int) -> Bool {
   any cell in cells { cell.column == column and cell.row == row }
 }
 
-// Returns the cells whose centers are at or below `top` and above `bottom`. It's meant for strips
+// Returns the cells whose centers are at or below `top` and above `bottom`. It's meant for bands
 // that are a few dozen cells tall, so that a whole plate never has to be in memory.
 pub fn Screen.cells_between(self, top: F64, bottom: F64) -> List<Cell> {
   claim every cell in result {
@@ -159,7 +159,7 @@ pub fn Screen.cells_between(self, top: F64, bottom: F64) -> List<Cell> {
   // None is missing.
   claim every column: Index {
     every row: Index {
-      if @is_in_strip(@center_of(column, row), top, bottom) { has_cell(result, column, row) }
+      if @is_in_band(@center_of(column, row), top, bottom) { has_cell(result, column, row) }
     }
   }
 
@@ -169,16 +169,16 @@ pub fn Screen.cells_between(self, top: F64, bottom: F64) -> List<Cell> {
   }
 
   if not (top < bottom and top < F64(@height) and 0.0 < bottom) { return [] }
-  strip = Strip { top: max(top, 0.0), bottom: min(bottom, F64(@height)) }
+  band = Band { top: max(top, 0.0), bottom: min(bottom, F64(@height)) }
 
   var cells = List<Cell>()
-  (first_column, last_column) = @columns_crossing(strip)
+  (first_column, last_column) = @columns_crossing(band)
   for column in first_column..last_column + 1 {
-    invariant @are_cells_up_to(cells, strip, column, -(1 << 53))
+    invariant @are_cells_up_to(cells, band, column, -(1 << 53))
 
-    (first_row, last_row) = @rows_crossing(strip, column)
+    (first_row, last_row) = @rows_crossing(band, column)
     for row in first_row..last_row + 1 {
-      invariant @are_cells_up_to(cells, strip, column, row)
+      invariant @are_cells_up_to(cells, band, column, row)
 
       if @cell_at(column, row) is some(cell) and top <= cell.center.y < bottom { cells.push(cell) }
     }
@@ -189,58 +189,56 @@ pub fn Screen.cells_between(self, top: F64, bottom: F64) -> List<Cell> {
 }
 
 // The part of the page that's at or below `top` and above `bottom`.
-data Strip { top: F64, bottom: F64 }
+data Band { top: F64, bottom: F64 }
 
-spec fn Screen.holds(self, strip: Strip) -> Bool {
-  0.0 <= strip.top <= strip.bottom <= F64(@height)
-}
+spec fn Screen.holds(self, band: Band) -> Bool { 0.0 <= band.top <= band.bottom <= F64(@height) }
 
-spec fn Screen.crosses(self, strip: Strip, column: Index, row: Index) -> Bool {
+spec fn Screen.crosses(self, band: Band, column: Index, row: Index) -> Bool {
   opaque
-  @is_in_strip(@center_of(column, row), strip.top, strip.bottom)
+  @is_in_band(@center_of(column, row), band.top, band.bottom)
 }
 
-// Returns the first and last columns that may have a cell in the strip.
-fn Screen.columns_crossing(self, strip: Strip) -> (Index, Index) {
-  proved require @holds(strip)
+// Returns the first and last columns that may have a cell in the band.
+fn Screen.columns_crossing(self, band: Band) -> (Index, Index) {
+  proved require @holds(band)
 
   claim every column: Index {
     every row: Index {
-      if @crosses(strip, column, row) { result.0 <= column <= result.1 }
+      if @crosses(band, column, row) { result.0 <= column <= result.1 }
     }
   }
 
-  top_left = @to_grid(vec2(0.0, strip.top)).x
-  bottom_left = @to_grid(vec2(0.0, strip.bottom)).x
-  top_right = @to_grid(vec2(F64(@width), strip.top)).x
-  bottom_right = @to_grid(vec2(F64(@width), strip.bottom)).x
+  top_left = @to_grid(vec2(0.0, band.top)).x
+  bottom_left = @to_grid(vec2(0.0, band.bottom)).x
+  top_right = @to_grid(vec2(F64(@width), band.top)).x
+  bottom_right = @to_grid(vec2(F64(@width), band.bottom)).x
   prove every column: Index {
     every row: Index {
-      if @crosses(strip, column, row) {
+      if @crosses(band, column, row) {
         min(top_left, bottom_left) - 0.5 <= F64(column) <= max(top_right, bottom_right) + 0.5
       }
     }
   } by {
-    column_is_between_corners(self, strip, column, row)
+    column_is_between_corners(self, band, column, row)
   }
 
   (round_down(min(top_left, bottom_left)), round_up(max(top_right, bottom_right)))
 }
 
-// Returns the first and last rows that may have a cell of this column in the strip.
-fn Screen.rows_crossing(self, strip: Strip, column: Index) -> (Index, Index) {
-  proved require @holds(strip)
+// Returns the first and last rows that may have a cell of this column in the band.
+fn Screen.rows_crossing(self, band: Band, column: Index) -> (Index, Index) {
+  proved require @holds(band)
 
   claim every row: Index {
-    if @crosses(strip, column, row) { result.0 <= row <= result.1 }
+    if @crosses(band, column, row) { result.0 <= row <= result.1 }
   }
 
-  highest = @row_at(column, strip.top)
-  lowest = @row_at(column, strip.bottom)
+  highest = @row_at(column, band.top)
+  lowest = @row_at(column, band.bottom)
   prove every row: Index {
-    if @crosses(strip, column, row) { highest - 0.5 <= F64(row) <= lowest + 0.5 }
+    if @crosses(band, column, row) { highest - 0.5 <= F64(row) <= lowest + 0.5 }
   } by {
-    row_is_between_edges(self, strip, column, row)
+    row_is_between_edges(self, band, column, row)
   }
 
   (round_down(highest), round_up(lowest))
@@ -256,7 +254,7 @@ fn round_down(position: F64) -> Index {
     if position - 0.5 <= F64(index) { result <= index }
   }
 
-  position.floor().to_int(-(1 << 40), 1 << 40) else panic("a strip is on the page")
+  position.floor().to_int(-(1 << 40), 1 << 40) else panic("a band is on the page")
 }
 
 fn round_up(position: F64) -> Index {

@@ -28,7 +28,7 @@ test "an image that's smaller than a cell still has one" (angle: Degrees) {
     == [(0, 1)]
 }
 
-test "a strip is cut to the page" {
+test "a band is cut to the page" {
   screen = Screen.new(9, 7, 2.0, 15.0)
   expect screen.cells_between(-F64.infinity(), 1e300) == screen.all_cells()
   expect screen.cells_between(-5.0, 0.0).is_empty()
@@ -62,11 +62,11 @@ fn model_centers(width: Int, height: Int, pitch: F64, angle: F64, margin: F64) -
   centers
 }
 
-test "strips together have each cell of the rotated grid exactly once" (
+test "bands together have each cell of the rotated grid exactly once" (
   width: SmallSide,
   height: SmallSide,
   pitch_tenths: Tenths,
-  strip_tenths: Tenths,
+  band_tenths: Tenths,
   half_degrees: HalfDegrees,
 ) {
   pitch = F64(pitch_tenths) / 10.0
@@ -74,9 +74,9 @@ test "strips together have each cell of the rotated grid exactly once" (
   screen = Screen.new(width, height, pitch, angle)
 
   var found = List<Point>()
-  for top in 0..height * 10 by strip_tenths {
-    strip = screen.cells_between(F64(top) / 10.0, F64(top + strip_tenths) / 10.0)
-    found.append(strip.map(cell => cell.center))
+  for top in 0..height * 10 by band_tenths {
+    band = screen.cells_between(F64(top) / 10.0, F64(top + band_tenths) / 10.0)
+    found.append(band.map(cell => cell.center))
   }
 
   for center in model_centers(width, height, pitch, angle, margin: -1e-9) {
@@ -123,7 +123,7 @@ fn expect_model_cells(screen: Screen, angle: F64, middle: Point) {
 
 type Percent = Int where 0 <= it <= 100
 
-// Cells run from a thousandth of a pixel, below which a strip of the thinnest page is too long for
+// Cells run from a thousandth of a pixel, below which a band of the thinnest page is too long for
 // a quick test, up to the largest that --dpi and --ruling give.
 type PitchPower = Int where -300 <= it <= 700
 

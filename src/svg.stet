@@ -4,11 +4,11 @@ import ./film { Film, mils_per_inch }
 import ./marks_svg
 import ./plate { Plate }
 
-const cells_per_strip = 32.0
+const cells_per_band = 32.0
 
-// Passes the file to `add` a strip at a time. Without a film, the page is just the image.
+// Passes the file to `add` a band at a time. Without a film, the page is just the image.
 pub fn write<E>(plate: Plate, film: Film?, add: fn([u8]) fails E) {
-  // The strips run from the top of the page to the bottom, and each starts where the last ended.
+  // The bands run from the top of the page to the bottom, and each starts where the last ended.
   claim before Plate.dots_between(drawn, from, to) {
     identical(drawn, plate)
       and from <= to
@@ -37,7 +37,7 @@ pub fn write<E>(plate: Plate, film: Film?, add: fn([u8]) fails E) {
       top == 0.0
     }
 
-    bottom = min(top + cells_per_strip * job.pitch(), F64(height))
+    bottom = min(top + cells_per_band * job.pitch(), F64(height))
     add(dots_svg.circles(plate.dots_between(top, bottom), job.pitch()))
     top = bottom
   }

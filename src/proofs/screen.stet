@@ -217,7 +217,7 @@ proof fn nearest_cell_is_close(screen: Screen, point: Point, column: Index, row:
   )
 }
 
-// ---- The search of a strip starts early enough and ends late enough.
+// ---- The search of a band starts early enough and ends late enough.
 
 spec fn comes_before(cell: Cell, column: Int, row: Int) -> Bool {
   cell.column < column or (cell.column == column and cell.row < row)
@@ -240,45 +240,45 @@ proof fn ordered_cells_are_apart(screen: Screen, cells: [Cell]) {
   }
 }
 
-// Whether these are just the strip's cells that come before this column and row.
-spec fn Screen.are_cells_up_to(self, cells: [Cell], strip: Strip, column: Int, row: Int) -> Bool {
+// Whether these are just the band's cells that come before this column and row.
+spec fn Screen.are_cells_up_to(self, cells: [Cell], band: Band, column: Int, row: Int) -> Bool {
   are_in_order(cells)
     and (every cell in cells {
       @is_on_grid(cell)
         and @samples_its_own_pixel(cell)
-        and strip.top <= cell.center.y < strip.bottom
+        and band.top <= cell.center.y < band.bottom
         and comes_before(cell, column, row)
     })
     and (every c: Index {
       every r: Index {
-        if (c < column or (c == column and r < row)) and @crosses(strip, c, r) {
+        if (c < column or (c == column and r < row)) and @crosses(band, c, r) {
           has_cell(cells, c, r)
         }
       }
     })
 }
 
-proof fn column_is_between_corners(screen: Screen, strip: Strip, column: Index, row: Index) {
-  require screen.holds(strip), screen.crosses(strip, column, row)
+proof fn column_is_between_corners(screen: Screen, band: Band, column: Index, row: Index) {
+  require screen.holds(band), screen.crosses(band, column, row)
 
-  spec top_left = screen.to_grid(vec2(0.0, strip.top)).x
-  spec bottom_left = screen.to_grid(vec2(0.0, strip.bottom)).x
-  spec top_right = screen.to_grid(vec2(F64(screen.width), strip.top)).x
-  spec bottom_right = screen.to_grid(vec2(F64(screen.width), strip.bottom)).x
+  spec top_left = screen.to_grid(vec2(0.0, band.top)).x
+  spec bottom_left = screen.to_grid(vec2(0.0, band.bottom)).x
+  spec top_right = screen.to_grid(vec2(F64(screen.width), band.top)).x
+  spec bottom_right = screen.to_grid(vec2(F64(screen.width), band.bottom)).x
   claim min(top_left, bottom_left) - 0.5 <= F64(column) <= max(top_right, bottom_right) + 0.5
 
   center = screen.center_of(column, row)
   cell_on_page_is_near(screen, column, row)
   center_maps_back(screen, column, row)
   page_is_near_on_grid(screen, center)
-  page_is_near_on_grid(screen, vec2(0.0, strip.top))
-  page_is_near_on_grid(screen, vec2(0.0, strip.bottom))
-  page_is_near_on_grid(screen, vec2(F64(screen.width), strip.top))
-  page_is_near_on_grid(screen, vec2(F64(screen.width), strip.bottom))
+  page_is_near_on_grid(screen, vec2(0.0, band.top))
+  page_is_near_on_grid(screen, vec2(0.0, band.bottom))
+  page_is_near_on_grid(screen, vec2(F64(screen.width), band.top))
+  page_is_near_on_grid(screen, vec2(F64(screen.width), band.bottom))
   (left_y, right_y) = if screen.turn.y >= 0.0 {
-    (strip.top, strip.bottom)
+    (band.top, band.bottom)
   } else {
-    (strip.bottom, strip.top)
+    (band.bottom, band.top)
   }
 
   (first, last) = (vec2(0.0, left_y), vec2(F64(screen.width), right_y))
@@ -310,11 +310,11 @@ proof fn columns_rise_along_turn(screen: Screen, from: Point, to: Point) {
   claim screen.to_grid(from).x <= screen.to_grid(to).x + 0.01
 }
 
-proof fn row_is_between_edges(screen: Screen, strip: Strip, column: Index, row: Index) {
-  require screen.holds(strip), screen.crosses(strip, column, row)
+proof fn row_is_between_edges(screen: Screen, band: Band, column: Index, row: Index) {
+  require screen.holds(band), screen.crosses(band, column, row)
 
-  claim screen.row_at(column, strip.top) - 0.5 <= F64(row)
-  claim F64(row) <= screen.row_at(column, strip.bottom) + 0.5
+  claim screen.row_at(column, band.top) - 0.5 <= F64(row)
+  claim F64(row) <= screen.row_at(column, band.bottom) + 0.5
 
   cell_on_page_is_near(screen, column, row)
 }
