@@ -13,7 +13,7 @@ Build it with `stet build`. This makes a 3 by 2 inch card of six colors:
     tmp/main card.ppm --out tmp/card --dpi 1 --ruling 20 --dot-gain press.txt
 
 The folder gets `cyan.svg`, `magenta.svg`, `yellow.svg` and `black.svg`, which are film positives
-(black dots on a clear page) at the printed size. It also gets `preview.ppm`, which shows the four
+(black dots on clear film) at the printed size. It also gets `preview.ppm`, which shows the four
 inks overprinted, with the dots spread as the press would spread them.
 
 Dark colors such as navy print lighter than the image, because the black dots overlap the other inks

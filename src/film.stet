@@ -1,4 +1,4 @@
-// The page that a plate is drawn on, when it's more than the image alone. Lengths are in mils,
+// The film that a plate is drawn on, when it's more than the image alone. Lengths are in mils,
 // which are thousandths of an inch.
 import ./job_size { JobSize }
 import ./per_inch { PerInch }
@@ -7,7 +7,7 @@ import ./sheet { Inches, Sheet, show_size }
 
 pub const mils_per_inch = 1000.0
 
-// The marks need this much on every side of the image, and a page that's at least this wide.
+// The marks need this much on every side of the image, and a film that's at least this wide.
 const margin: Inches = 1
 const min_width: Inches = 6
 
@@ -69,22 +69,23 @@ fn Extent.fits_on(self, sheet: Sheet) -> Bool {
   @width.rounded_up <= sheet.width and @height.rounded_up <= sheet.height
 }
 
-// A job has one of these for all four inks. The image is at the page's center.
+// A job has one of these for all four inks. `extent` is the whole film's size, and the image is at
+// its center.
 pub type Film {
-  pub readonly page: Extent,
+  pub readonly extent: Extent,
   pub readonly image: Extent,
   pub readonly has_marks: Bool,
 }
   claim 0.0 < @image.width.mils <= 3e14 and 0.0 < @image.height.mils <= 3e14
 
-  // The image is whole on the page, to a billionth of an inch.
-  claim @image.width.mils <= @page.width.mils + 1e-6
-  claim @image.height.mils <= @page.height.mils + 1e-6
+  // The image is whole on the film, to a billionth of an inch.
+  claim @image.width.mils <= @extent.width.mils + 1e-6
+  claim @image.height.mils <= @extent.height.mils + 1e-6
 
   // There's room for the marks. A mil is left for rounding.
   claim if @has_marks {
-    @page.width.mils >= max(@image.width.mils + 1999.0, 5999.0)
-      and @page.height.mils >= @image.height.mils + 1999.0
+    @extent.width.mils >= max(@image.width.mils + 1999.0, 5999.0)
+      and @extent.height.mils >= @image.height.mils + 1999.0
   }
 
 pub data TooSmall { needed: Extent }
@@ -116,13 +117,13 @@ pub fn Film.new(size: JobSize, has_marks: Bool, sheet: Sheet?) -> Film {
   }
 
   claim if succeeds and sheet is some(given) {
-    result.page.width.mils == F64(given.width.units)
-      and result.page.height.mils == F64(given.height.units)
+    result.extent.width.mils == F64(given.width.units)
+      and result.extent.height.mils == F64(given.height.units)
   }
 
   claim if succeeds and sheet is none and has_marks {
-    result.page.width.mils == max(result.image.width.mils + 2000.0, 6000.0)
-      and result.page.height.mils == result.image.height.mils + 2000.0
+    result.extent.width.mils == max(result.image.width.mils + 2000.0, 6000.0)
+      and result.extent.height.mils == result.image.height.mils + 2000.0
   }
 
   image = Extent {
@@ -131,14 +132,14 @@ pub fn Film.new(size: JobSize, has_marks: Bool, sheet: Sheet?) -> Film {
   }
 
   needed = if has_marks { image.with_room_for_marks() } else { image }
-  given = sheet else return Film { page: needed, image, has_marks }
+  given = sheet else return Film { extent: needed, image, has_marks }
   if not needed.fits_on(given) { fail TooSmall { needed } }
 
-  page = Extent { width: Length.of_inches(given.width), height: Length.of_inches(given.height) }
-  Film { page, image, has_marks }
+  extent = Extent { width: Length.of_inches(given.width), height: Length.of_inches(given.height) }
+  Film { extent, image, has_marks }
 }
 
 pub fn Film.half_image_width(self) -> F64 { @image.width.mils / 2.0 }
 pub fn Film.half_image_height(self) -> F64 { @image.height.mils / 2.0 }
 
-pub fn Film.summary(self) -> Text { "film {@page.text()} in, image {@image.text()} in" }
+pub fn Film.summary(self) -> Text { "film {@extent.text()} in, image {@image.text()} in" }

@@ -55,6 +55,6 @@ test with_marks {
 
 test "only the reported size is rounded, and not the film" {
   film = Film.new(JobSize { width: 13, height: 1, dpi: 3, ruling: 45 }, true, none)
-  expect film.page.width.mils.is_near(19_000.0 / 3.0, 1e-9)
-  expect film.page.height.mils.is_near(7000.0 / 3.0, 1e-9)
+  expect film.extent.width.mils.is_near(19_000.0 / 3.0, 1e-9)
+  expect film.extent.height.mils.is_near(7000.0 / 3.0, 1e-9)
 }

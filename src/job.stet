@@ -23,7 +23,7 @@ pub fn Job.inches(self, pixels: Side) -> Text {
   (F64(pixels) / @dpi).round_to(6).without_exponent()
 }
 
-// The pixel that a position on the page is in, along one side.
+// The pixel that a position on the image is in, along one side.
 spec fn pixel_under(position: F64, side: Side) -> Int {
   claim 0 <= result < side
   claim every pixel in 0..side {

@@ -103,8 +103,8 @@ spec fn is_in_margin(area: Area, film: Film) -> Bool {
   (width, height) = (film.image.width.mils, film.image.height.mils)
   image = Area { left: -width / 2.0, top: -height / 2.0, right: width / 2.0, bottom: height / 2.0 }
   are_apart(area, image)
-    and -film.page.width.mils / 2.0 <= area.left < area.right <= film.page.width.mils / 2.0
-    and -film.page.height.mils / 2.0 <= area.top < area.bottom <= film.page.height.mils / 2.0
+    and -film.extent.width.mils / 2.0 <= area.left < area.right <= film.extent.width.mils / 2.0
+    and -film.extent.height.mils / 2.0 <= area.top < area.bottom <= film.extent.height.mils / 2.0
 }
 
 spec fn ring_area(center: Point) -> Area {

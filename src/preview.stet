@@ -93,7 +93,7 @@ pub fn write<E>(canvas: Canvas, plates: [Plate], add: fn([u8]) fails E) {
   }
 }
 
-// Some whole rows of the preview. Its positions are in samples, from the page's top left corner.
+// Some whole rows of the preview. Positions are in samples, from the preview's top left corner.
 type Band { top: Int, bottom: Int, width: Int, samples: List<u8> }
 
 fn draw_band(canvas: Canvas, plates: [Plate], index: Int) -> List<u8> {

@@ -119,7 +119,7 @@ test "a preview of many bands matches one that's drawn a sample at a time" (seed
   image = preview_of(job)
   expect (image.width, image.height) == (6, 560)
 
-  // These rows are at the ends of the page, of a band, and of the bands that are drawn at once.
+  // These rows are at the ends of the image, of a band, and of the bands that are drawn at once.
   for y in [0, 31, 32, 511, 512, 559, rng.below(560)] {
     for x in 0..6 {
       error = (image.color_at(x, y) - model_pixel(plates, dots, scale, x, y)).map(shading.abs)

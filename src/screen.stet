@@ -1,5 +1,5 @@
-// A rotated grid of square cells, laid over the image. Positions on the page are in source pixels,
-// from the top left corner.
+// A rotated grid of square cells, laid over the image. Positions are in source pixels, from the
+// image's top left corner.
 part proofs/screen
 
 import vectors { vec2 }
@@ -8,13 +8,13 @@ import ./ppm { Side }
 
 pub type Point = vectors.Vec2<F64>
 
-// Counterclockwise, as the page is seen.
+// Counterclockwise, as the image is seen.
 pub type Degrees = F64 where it.is_finite()
 
 // The length of a cell's side. The range keeps the number of cells across any image within an Int.
 pub type Pitch = F64 where 1e-8 <= it <= 1e8
 
-// A cell's column or row. The range is all that a float can count, and runs far past any page.
+// A cell's column or row. The range is all that a float can count, and runs far past any image.
 pub type Index = Int where -(1 << 53) <= it <= 1 << 53
 
 // A direction within 45 degrees of level, with a length of 1. The prover can't follow a sine, so
@@ -42,7 +42,7 @@ pub type Screen {
   turn: Turn,     // The direction in which a row runs.
 }
   claim cells_stay_distinct(@width, @height, @pitch)
-  claim @is_on_page(@origin)
+  claim @is_on_image(@origin)
 
 pub fn Screen.new(width: Side, height: Side, pitch: Pitch, angle: Degrees) -> Screen {
   proved require cells_stay_distinct(width, height, pitch)
@@ -50,21 +50,21 @@ pub fn Screen.new(width: Side, height: Side, pitch: Pitch, angle: Degrees) -> Sc
   claim result.width == width and result.height == height and result.pitch == pitch
 
   // A quarter turn leaves a square grid as it was. With the angle within 45 degrees of level,
-  // columns always run down the page, which `cells_between` relies on.
+  // columns always run down the image, which `cells_between` relies on.
   tilt = (angle.floor_mod(90.0) + 45.0).floor_mod(90.0) - 45.0
 
   // One cell is centered on the middle pixel, so even the smallest image has a cell.
   origin = vec2(F64(width / 2) + 0.5, F64(height / 2) + 0.5)
 
-  // The page's y axis points down, which reverses angles.
+  // The image's y axis points down, which reverses angles.
   Screen { width, height, pitch, origin, turn: space.direction_from_degrees(-tilt) }
 }
 
-pub spec fn Screen.is_on_page(self, point: Point) -> Bool {
+pub spec fn Screen.is_on_image(self, point: Point) -> Bool {
   0.0 <= point.x < F64(@width) and 0.0 <= point.y < F64(@height)
 }
 
-// The grid, as claims know it. It runs on past the page in every direction.
+// The grid, as claims know it. It runs on past the image in every direction.
 pub spec fn Screen.center_of(self, column: Index, row: Index) -> Point {
   vec2(
     @origin.x + (F64(column) * @turn.x - F64(row) * @turn.y) * @pitch,
@@ -84,10 +84,10 @@ pub spec fn Screen.are_a_cell_apart(self, a: Point, b: Point) -> Bool {
   length_squared(@offset(a, b)) >= 0.9801
 }
 
-// Every point of the page is within 0.715 of a cell from a center. Near an edge, that center may be
-// off the page.
+// Every point of the image is within 0.715 of a cell from a center. Near an edge, that center may
+// be off the image.
 pub proof fn grid_has_no_gaps(screen: Screen, point: Point) {
-  require screen.is_on_page(point)
+  require screen.is_on_image(point)
 
   claim any column: Index {
     any row: Index {
@@ -99,13 +99,13 @@ pub proof fn grid_has_no_gaps(screen: Screen, point: Point) {
   nearest_cell_is_close(screen, point, nearest_index(position.x), nearest_index(position.y))
 }
 
-fn Screen.to_page(self, column: Index, row: Index) -> Point {
+fn Screen.to_image(self, column: Index, row: Index) -> Point {
   claim identical(result, @center_of(column, row))
 
   @origin + vec2(F64(column), F64(row)).rotate(@turn) * @pitch
 }
 
-// The reverse of `to_page`: x is the column and y is the row.
+// The reverse of `to_image`: x is the column and y is the row.
 fn Screen.to_grid(self, point: Point) -> Point {
   (point - @origin).rotate(vec2(@turn.x, -@turn.y)) / @pitch
 }
@@ -121,12 +121,12 @@ pub spec fn Screen.samples_its_own_pixel(self, cell: Cell) -> Bool {
 
 // A cell belongs to the screen only if its center is on the image.
 fn Screen.cell_at(self, column: Index, row: Index) -> Cell? {
-  claim (result is not none) == @is_on_page(@center_of(column, row))
+  claim (result is not none) == @is_on_image(@center_of(column, row))
   claim if result is some(cell) {
     cell.column == column and cell.row == row and @is_on_grid(cell) and @samples_its_own_pixel(cell)
   }
 
-  center = @to_page(column, row)
+  center = @to_image(column, row)
   if not (0.0 <= center.x < F64(@width) and 0.0 <= center.y < F64(@height)) { return none }
   Cell { column, row, center, x: try center.x.to_int(), y: try center.y.to_int() }
 }
@@ -142,7 +142,7 @@ pub spec fn Screen.is_a_center(self, point: Point) -> Bool {
 }
 
 pub spec fn Screen.is_in_band(self, point: Point, top: F64, bottom: F64) -> Bool {
-  @is_on_page(point) and top <= point.y < bottom
+  @is_on_image(point) and top <= point.y < bottom
 }
 
 pub spec fn has_cell(cells: [Cell], column: Int, row: Int) -> Bool {
@@ -188,7 +188,7 @@ pub fn Screen.cells_between(self, top: F64, bottom: F64) -> List<Cell> {
   cells
 }
 
-// The part of the page that's at or below `top` and above `bottom`.
+// The part of the image that's at or below `top` and above `bottom`.
 data Band { top: F64, bottom: F64 }
 
 spec fn Screen.holds(self, band: Band) -> Bool { 0.0 <= band.top <= band.bottom <= F64(@height) }
@@ -246,7 +246,7 @@ fn Screen.rows_crossing(self, band: Band, column: Index) -> (Index, Index) {
 
 // Where a column crosses a level line, counted in rows.
 fn Screen.row_at(self, column: Index, y: F64) -> F64 {
-  (y - @to_page(column, 0).y) / (@turn.x * @pitch)
+  (y - @to_image(column, 0).y) / (@turn.x * @pitch)
 }
 
 fn round_down(position: F64) -> Index {
@@ -254,7 +254,7 @@ fn round_down(position: F64) -> Index {
     if position - 0.5 <= F64(index) { result <= index }
   }
 
-  position.floor().to_int(-(1 << 40), 1 << 40) else panic("a band is on the page")
+  position.floor().to_int(-(1 << 40), 1 << 40) else panic("a band is on the image")
 }
 
 fn round_up(position: F64) -> Index {

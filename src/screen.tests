@@ -28,7 +28,7 @@ test "an image that's smaller than a cell still has one" (angle: Degrees) {
     == [(0, 1)]
 }
 
-test "a band is cut to the page" {
+test "a band is cut to the image" {
   screen = Screen.new(9, 7, 2.0, 15.0)
   expect screen.cells_between(-F64.infinity(), 1e300) == screen.all_cells()
   expect screen.cells_between(-5.0, 0.0).is_empty()
@@ -101,7 +101,7 @@ fn model_centers_around(screen: Screen, angle: F64, point: Point) -> List<Point>
   })
 }
 
-// Compares a square of the page with the model. It's 8 cells on a side, unless an edge cuts it.
+// Compares a square of the image with the model. It's 8 cells on a side, unless an edge cuts it.
 fn expect_model_cells(screen: Screen, angle: F64, middle: Point) {
   reach = 4.0 * screen.pitch
   (left, right) = (max(middle.x - reach, 0.0), min(middle.x + reach, F64(screen.width)))
@@ -123,11 +123,11 @@ fn expect_model_cells(screen: Screen, angle: F64, middle: Point) {
 
 type Percent = Int where 0 <= it <= 100
 
-// Cells run from a thousandth of a pixel, below which a band of the thinnest page is too long for
+// Cells run from a thousandth of a pixel, below which a band of the thinnest image is too long for
 // a quick test, up to the largest that --dpi and --ruling give.
 type PitchPower = Int where -300 <= it <= 700
 
-test "tiny and huge cells are on the grid, anywhere down the tallest page" (
+test "tiny and huge cells are on the grid, anywhere down the tallest image" (
   pitch_power: PitchPower,
   half_degrees: HalfDegrees,
   across: Percent,

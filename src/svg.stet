@@ -1,4 +1,4 @@
-// Draws a plate as a film positive: black dots on a clear page, at the size that it's printed.
+// Draws a plate as a film positive: black dots on clear film, at the size that it's printed.
 import ./dots_svg
 import ./film { Film, mils_per_inch }
 import ./marks_svg
@@ -6,9 +6,9 @@ import ./plate { Plate }
 
 const cells_per_band = 32.0
 
-// Passes the file to `add` a band at a time. Without a film, the page is just the image.
+// Passes the file to `add` a band at a time. With no `film`, the SVG is just the image.
 pub fn write<E>(plate: Plate, film: Film?, add: fn([u8]) fails E) {
-  // The bands run from the top of the page to the bottom, and each starts where the last ended.
+  // The bands run from the top of the image to the bottom, and each starts where the last ended.
   claim before Plate.dots_between(drawn, from, to) {
     identical(drawn, plate)
       and from <= to
@@ -68,7 +68,7 @@ fn image_frame(plate: Plate) -> Frame {
 // A film is drawn in mils from its center. The image's dots go in a group that counts in pixels
 // and cuts them at its edge, so that they're written just as they are without a film.
 fn film_frame(plate: Plate, film: Film) -> Frame {
-  (width, height) = (film.page.width.mils, film.page.height.mils)
+  (width, height) = (film.extent.width.mils, film.extent.height.mils)
   (left, top) = (-film.half_image_width(), -film.half_image_height())
   job = plate.job
   marks = if film.has_marks { marks_svg.draw(film, plate) } else { "" }

@@ -9,7 +9,7 @@ fn text_of(plate: Plate, film: Film? = none) -> Text {
   bytes.into_text() else panic("an SVG is text")
 }
 
-test "a plate is a page of circles at its printed size" {
+test "a plate is an SVG of circles at its printed size" {
   job = job_of("P3 3 1 2  1 2 2  2 2 2  0 2 2")
   expect text_of(Plate.new(job, :cyan, 90.0)) == """
     <svg xmlns="http://www.w3.org/2000/svg" width="0.3in" height="0.1in" viewBox="0 0 3 1">

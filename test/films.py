@@ -19,10 +19,10 @@ def near(found, wanted):
 
 
 def read_film(path):
-    """Returns the page's size, and each shape with the box that cuts it. All are in inches."""
-    page = xml.parse(path).getroot()
-    size = [float(page.get(side).removesuffix("in")) for side in ["width", "height"]]
-    view = [float(number) for number in page.get("viewBox").split()]
+    """Returns the film's size, and each shape with the box that cuts it. All are in inches."""
+    svg = xml.parse(path).getroot()
+    size = [float(svg.get(side).removesuffix("in")) for side in ["width", "height"]]
+    view = [float(number) for number in svg.get("viewBox").split()]
     unit = size[0] / view[2]
     assert near([number * unit for number in view], [0, 0] + size)
     shapes, clips = [], {}
@@ -61,7 +61,7 @@ def read_film(path):
             for child in node:
                 walk(child, x, y, unit, clips[node.get("clip-path")] if node.get("clip-path") else clip)
 
-    walk(page, 0, 0, unit, None)
+    walk(svg, 0, 0, unit, None)
     return size, shapes
 
 

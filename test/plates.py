@@ -42,10 +42,10 @@ def hold_to_limits(dot, options):
 
 def check_plate(ink, width, height, raster, options, curve):
     elements = xml.iterparse(f"out/{ink}.svg", events=["start"])
-    _, page = next(elements)
-    assert page.get("viewBox") == f"0 0 {width} {height}"
-    assert abs(float(page.get("width").removesuffix("in")) - width / options["dpi"]) < 1e-6
-    assert abs(float(page.get("height").removesuffix("in")) - height / options["dpi"]) < 1e-6
+    _, svg = next(elements)
+    assert svg.get("viewBox") == f"0 0 {width} {height}"
+    assert abs(float(svg.get("width").removesuffix("in")) - width / options["dpi"]) < 1e-6
+    assert abs(float(svg.get("height").removesuffix("in")) - height / options["dpi"]) < 1e-6
 
     pitch = options["dpi"] / options["ruling"]
     angle = math.radians(options[f"{ink}-angle"])

@@ -37,7 +37,8 @@ const bad_jobs: List<(Text, Text)> = [
   ("short.ppm", "short.ppm: it ends before its last pixel"),
   (
     "windows.ppm",
-    "windows.ppm: it's unclear where its pixels start: put just one blank before them, and none after",
+    "windows.ppm: it's unclear where its pixels start: put just one blank before them, "
+      + "and none after",
   ),
   ("bright.ppm", "bright.ppm: a sample isn't a whole number from 0 to the image's maximum value"),
   ("extra.ppm", "extra.ppm: it has more data after its last pixel"),

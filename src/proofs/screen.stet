@@ -1,7 +1,7 @@
 // The geometry behind a screen's claims. Each bound leaves room for rounding.
 part of screen
 
-// Turning a cell's center to the page and back again finds that cell.
+// Turning a cell's center to the image and back again finds that cell.
 proof fn center_maps_back(screen: Screen, column: Index, row: Index) {
   require is_near(column), is_near(row)
 
@@ -10,28 +10,28 @@ proof fn center_maps_back(screen: Screen, column: Index, row: Index) {
   claim (found.y - F64(row)).abs() <= 0.001
 }
 
-// ---- The page is near the origin, where rounding is slight.
+// ---- The image is near the origin, where rounding is slight.
 
 spec fn is_near(index: Index) -> Bool { F64(index).abs() <= 3e9 }
 
-spec fn Screen.is_near_page(self, point: Point) -> Bool {
+spec fn Screen.is_near_image(self, point: Point) -> Bool {
   point.x.abs() <= 1e10 * @pitch and point.y.abs() <= 1e10 * @pitch
 }
 
-proof fn cell_on_page_is_near(screen: Screen, column: Index, row: Index) {
-  require screen.is_on_page(screen.center_of(column, row))
+proof fn cell_on_image_is_near(screen: Screen, column: Index, row: Index) {
+  require screen.is_on_image(screen.center_of(column, row))
 
   claim is_near(column) and is_near(row)
 
   turn = screen.turn
   right = F64(column) * turn.x - F64(row) * turn.y
   down = F64(column) * turn.y + F64(row) * turn.x
-  offset_on_page_is_small(screen.origin.x, right, screen.pitch, F64(screen.width))
-  offset_on_page_is_small(screen.origin.y, down, screen.pitch, F64(screen.height))
+  offset_on_image_is_small(screen.origin.x, right, screen.pitch, F64(screen.width))
+  offset_on_image_is_small(screen.origin.y, down, screen.pitch, F64(screen.height))
   small_offset_is_near(F64(column), F64(row), turn.x, turn.y)
 }
 
-proof fn offset_on_page_is_small(origin: F64, offset: F64, pitch: Pitch, side: F64) {
+proof fn offset_on_image_is_small(origin: F64, offset: F64, pitch: Pitch, side: F64) {
   require offset.abs() <= 1e17, 0.0 <= origin < side <= 3e9, side <= 1e9 * pitch
   require 0.0 <= origin + offset * pitch < side
 
@@ -51,25 +51,25 @@ proof fn small_offset_is_near(column: F64, row: F64, cos: F64, sin: F64) {
   prove (down * cos - right * sin - row).abs() <= 1000.0
 }
 
-proof fn near_cell_is_near_page(screen: Screen, column: Index, row: Index) {
+proof fn near_cell_is_near_image(screen: Screen, column: Index, row: Index) {
   require is_near(column), is_near(row)
 
-  claim screen.is_near_page(screen.center_of(column, row))
+  claim screen.is_near_image(screen.center_of(column, row))
 }
 
-// ---- Distances are the same on the grid as on the page.
+// ---- Distances are the same on the grid as on the image.
 
-// Whether these are one offset, in cells: along the page's sides, and along the grid's.
-spec fn is_same_offset(on_page: Point, on_grid: Point, cos: F64, sin: F64) -> Bool {
+// Whether these are one offset, in cells: along the image's sides, and along the grid's.
+spec fn is_same_offset(on_image: Point, on_grid: Point, cos: F64, sin: F64) -> Bool {
   is_turn(cos, sin)
-    and on_page.x.abs() <= 3e10
-    and on_page.y.abs() <= 3e10
-    and (on_grid.x - (on_page.x * cos + on_page.y * sin)).abs() <= 0.0003
-    and (on_grid.y - (on_page.y * cos - on_page.x * sin)).abs() <= 0.0003
+    and on_image.x.abs() <= 3e10
+    and on_image.y.abs() <= 3e10
+    and (on_grid.x - (on_image.x * cos + on_image.y * sin)).abs() <= 0.0003
+    and (on_grid.y - (on_image.y * cos - on_image.x * sin)).abs() <= 0.0003
 }
 
 proof fn to_grid_keeps_offsets(screen: Screen, a: Point, b: Point) {
-  require screen.is_near_page(a), screen.is_near_page(b)
+  require screen.is_near_image(a), screen.is_near_image(b)
 
   spec on_grid = screen.to_grid(a) - screen.to_grid(b)
   claim is_same_offset(screen.offset(a, b), on_grid, screen.turn.x, screen.turn.y)
@@ -81,16 +81,16 @@ proof fn to_grid_keeps_offsets(screen: Screen, a: Point, b: Point) {
   prove (screen.to_grid(a).y - screen.to_grid(b).y - (down * cos - right * sin)).abs() <= 0.0003
 }
 
-proof fn turning_keeps_length(on_page: Point, on_grid: Point, cos: F64, sin: F64) {
-  require is_same_offset(on_page, on_grid, cos, sin)
-  require on_page.x.abs() <= 2.0, on_page.y.abs() <= 2.0
+proof fn turning_keeps_length(on_image: Point, on_grid: Point, cos: F64, sin: F64) {
+  require is_same_offset(on_image, on_grid, cos, sin)
+  require on_image.x.abs() <= 2.0, on_image.y.abs() <= 2.0
 
-  claim (length_squared(on_grid) - length_squared(on_page)).abs() <= 0.005
+  claim (length_squared(on_grid) - length_squared(on_image)).abs() <= 0.005
 
-  exact = vec2(on_page.x * cos + on_page.y * sin, on_page.y * cos - on_page.x * sin)
+  exact = vec2(on_image.x * cos + on_image.y * sin, on_image.y * cos - on_image.x * sin)
 
   // A true turn keeps the length, and the grid's offset is very near it.
-  prove (length_squared(exact) - length_squared(on_page)).abs() <= 1e-6
+  prove (length_squared(exact) - length_squared(on_image)).abs() <= 1e-6
   squares_stay_close(on_grid.x, exact.x)
   squares_stay_close(on_grid.y, exact.y)
 }
@@ -101,30 +101,30 @@ proof fn squares_stay_close(a: F64, b: F64) {
   claim (a * a - b * b).abs() <= 0.0022
 }
 
-proof fn long_on_grid_is_long(on_page: Point, on_grid: Point, cos: F64, sin: F64) {
-  require is_same_offset(on_page, on_grid, cos, sin)
+proof fn long_on_grid_is_long(on_image: Point, on_grid: Point, cos: F64, sin: F64) {
+  require is_same_offset(on_image, on_grid, cos, sin)
   require on_grid.x.abs() >= 0.997 or on_grid.y.abs() >= 0.997
 
-  claim length_squared(on_page) >= 0.9801
+  claim length_squared(on_image) >= 0.9801
 
-  if on_page.x.abs() <= 2.0 and on_page.y.abs() <= 2.0 {
-    turning_keeps_length(on_page, on_grid, cos, sin)
+  if on_image.x.abs() <= 2.0 and on_image.y.abs() <= 2.0 {
+    turning_keeps_length(on_image, on_grid, cos, sin)
   }
 }
 
-proof fn short_on_grid_is_short(on_page: Point, on_grid: Point, cos: F64, sin: F64) {
-  require is_same_offset(on_page, on_grid, cos, sin)
+proof fn short_on_grid_is_short(on_image: Point, on_grid: Point, cos: F64, sin: F64) {
+  require is_same_offset(on_image, on_grid, cos, sin)
   require on_grid.x.abs() <= 0.502, on_grid.y.abs() <= 0.502
 
-  claim length_squared(on_page) <= 0.51
+  claim length_squared(on_image) <= 0.51
 
-  exact = vec2(on_page.x * cos + on_page.y * sin, on_page.y * cos - on_page.x * sin)
+  exact = vec2(on_image.x * cos + on_image.y * sin, on_image.y * cos - on_image.x * sin)
 
-  // Turning it back gives the offset on the page.
-  prove (exact.x * cos - exact.y * sin - on_page.x).abs() <= 0.01
-  prove (exact.x * sin + exact.y * cos - on_page.y).abs() <= 0.01  // The same for y.
-  prove on_page.x.abs() <= 2.0 and on_page.y.abs() <= 2.0
-  turning_keeps_length(on_page, on_grid, cos, sin)
+  // Turning it back gives the offset on the image.
+  prove (exact.x * cos - exact.y * sin - on_image.x).abs() <= 0.01
+  prove (exact.x * sin + exact.y * cos - on_image.y).abs() <= 0.01  // The same for y.
+  prove on_image.x.abs() <= 2.0 and on_image.y.abs() <= 2.0
+  turning_keeps_length(on_image, on_grid, cos, sin)
 }
 
 // ---- So cells are evenly spread.
@@ -140,12 +140,12 @@ proof fn different_cells_are_apart(screen: Screen, a: (Index, Index), b: (Index,
   spec center_a = screen.center_of(a.0, a.1)
   spec center_b = screen.center_of(b.0, b.1)
 
-  require a != b, screen.is_on_page(center_a), screen.is_on_page(center_b)
+  require a != b, screen.is_on_image(center_a), screen.is_on_image(center_b)
 
   claim screen.are_a_cell_apart(center_a, center_b)
 
-  cell_on_page_is_near(screen, a.0, a.1)
-  cell_on_page_is_near(screen, b.0, b.1)
+  cell_on_image_is_near(screen, a.0, a.1)
+  cell_on_image_is_near(screen, b.0, b.1)
   center_maps_back(screen, a.0, a.1)
   center_maps_back(screen, b.0, b.1)
   (found_a, found_b) = (screen.to_grid(center_a), screen.to_grid(center_b))
@@ -156,18 +156,18 @@ proof fn different_cells_are_apart(screen: Screen, a: (Index, Index), b: (Index,
   }
 
   to_grid_keeps_offsets(screen, center_a, center_b)
-  on_page = screen.offset(center_a, center_b)
-  long_on_grid_is_long(on_page, found_a - found_b, screen.turn.x, screen.turn.y)
+  on_image = screen.offset(center_a, center_b)
+  long_on_grid_is_long(on_image, found_a - found_b, screen.turn.x, screen.turn.y)
 }
 
-spec fn Screen.is_on_page_or_edge(self, point: Point) -> Bool {
+spec fn Screen.is_on_image_or_edge(self, point: Point) -> Bool {
   0.0 <= point.x <= F64(@width) and 0.0 <= point.y <= F64(@height)
 }
 
-proof fn page_is_near_on_grid(screen: Screen, point: Point) {
-  require screen.is_on_page_or_edge(point)
+proof fn image_is_near_on_grid(screen: Screen, point: Point) {
+  require screen.is_on_image_or_edge(point)
 
-  claim screen.is_near_page(point)
+  claim screen.is_near_image(point)
   claim screen.to_grid(point).x.abs() <= 2e9 and screen.to_grid(point).y.abs() <= 2e9
 
   prove (point.x - screen.origin.x).abs() <= 1.1e9 * screen.pitch
@@ -194,20 +194,20 @@ proof fn errors_add_up(found: F64, index: F64, position: F64) {
 proof fn nearest_cell_is_close(screen: Screen, point: Point, column: Index, row: Index) {
   spec position = screen.to_grid(point)
 
-  require screen.is_on_page(point)
+  require screen.is_on_image(point)
   require column == nearest_index(position.x), row == nearest_index(position.y)
 
   spec center = screen.center_of(column, row)
   claim length_squared(screen.offset(center, point)) <= 0.51
 
-  page_is_near_on_grid(screen, point)
+  image_is_near_on_grid(screen, point)
   nearest_index_is_close(position.x)
   nearest_index_is_close(position.y)
   center_maps_back(screen, column, row)
   found = screen.to_grid(center)
   errors_add_up(found.x, F64(column), position.x)
   errors_add_up(found.y, F64(row), position.y)
-  near_cell_is_near_page(screen, column, row)
+  near_cell_is_near_image(screen, column, row)
   to_grid_keeps_offsets(screen, center, point)
   short_on_grid_is_short(
     screen.offset(center, point),
@@ -231,7 +231,7 @@ spec fn are_in_order(cells: [Cell]) -> Bool {
 
 proof fn ordered_cells_are_apart(screen: Screen, cells: [Cell]) {
   require are_in_order(cells)
-  require every cell in cells { screen.is_on_grid(cell) and screen.is_on_page(cell.center) }
+  require every cell in cells { screen.is_on_grid(cell) and screen.is_on_image(cell.center) }
 
   claim every j, later in cells {
     every i in 0..j { screen.are_a_cell_apart(cells[i].center, later.center) }
@@ -268,13 +268,13 @@ proof fn column_is_between_corners(screen: Screen, band: Band, column: Index, ro
   claim min(top_left, bottom_left) - 0.5 <= F64(column) <= max(top_right, bottom_right) + 0.5
 
   center = screen.center_of(column, row)
-  cell_on_page_is_near(screen, column, row)
+  cell_on_image_is_near(screen, column, row)
   center_maps_back(screen, column, row)
-  page_is_near_on_grid(screen, center)
-  page_is_near_on_grid(screen, vec2(0.0, band.top))
-  page_is_near_on_grid(screen, vec2(0.0, band.bottom))
-  page_is_near_on_grid(screen, vec2(F64(screen.width), band.top))
-  page_is_near_on_grid(screen, vec2(F64(screen.width), band.bottom))
+  image_is_near_on_grid(screen, center)
+  image_is_near_on_grid(screen, vec2(0.0, band.top))
+  image_is_near_on_grid(screen, vec2(0.0, band.bottom))
+  image_is_near_on_grid(screen, vec2(F64(screen.width), band.top))
+  image_is_near_on_grid(screen, vec2(F64(screen.width), band.bottom))
   (left_y, right_y) = if screen.turn.y >= 0.0 {
     (band.top, band.bottom)
   } else {
@@ -304,7 +304,7 @@ proof fn is_nearly_between(low: F64, first: F64, found: F64, index: F64, last: F
 }
 
 proof fn columns_rise_along_turn(screen: Screen, from: Point, to: Point) {
-  require screen.is_on_page_or_edge(from), screen.is_on_page_or_edge(to), from.x <= to.x
+  require screen.is_on_image_or_edge(from), screen.is_on_image_or_edge(to), from.x <= to.x
   require if screen.turn.y >= 0.0 { from.y <= to.y } else { to.y <= from.y }
 
   claim screen.to_grid(from).x <= screen.to_grid(to).x + 0.01
@@ -316,5 +316,5 @@ proof fn row_is_between_edges(screen: Screen, band: Band, column: Index, row: In
   claim screen.row_at(column, band.top) - 0.5 <= F64(row)
   claim F64(row) <= screen.row_at(column, band.bottom) + 0.5
 
-  cell_on_page_is_near(screen, column, row)
+  cell_on_image_is_near(screen, column, row)
 }
