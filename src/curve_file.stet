@@ -1,6 +1,6 @@
 // Reads a press's dot-gain curve. Each line has a patch's percent coverage on the plate and then on
 // paper, as in "50 68" or "50%, 68%". A # starts a comment.
-import ./coverage { Coverage, solid }
+import ./coverage { Coverage, Percent, one_percent }
 import ./dot_gain { Curve, Measurement }
 
 pub type Problem =
@@ -8,8 +8,6 @@ pub type Problem =
   | no_measurements
   | no_curve(dot_gain.Problem)
   | too_light(Coverage)
-
-const one_percent = solid / 100
 
 pub fn parse(text: Str) -> Curve {
   // In a curve that's accepted, each patch of 25% or more measured at least 5%.
@@ -62,21 +60,18 @@ fn parse_measurement(line: Str) -> Measurement? {
   Measurement { plate: try parse_percent(plate), paper: try parse_percent(paper) }
 }
 
+// This takes more forms than an option does, since an instrument may have written the file.
 fn parse_percent(field: Str) -> Coverage? {
-  percent = try field.trim().trim_suffix("%").to_float()
-  if not (0.0 <= percent <= 100.0) { return none }
-  Coverage.of(try (percent * F64(one_percent)).round().to_int())
+  coverage.from_percent(try field.trim().trim_suffix("%").to_float())
 }
 
 pub fn Problem.message(self) -> Text {
   match self {
     :bad_line(number) => "line {number}: expected two percentages from 0 to 100, as in 50 68"
     :no_measurements => "it has no measurement above 1%: write percentages, as in 50 68"
-    :no_curve(:measured_twice(plate)) => "{percent_text(plate)} has two different measurements"
-    :no_curve(:falls(plate)) => "{percent_text(plate)} prints lighter than a smaller dot does"
-    :no_curve(:moves_an_end(plate)) => "{percent_text(plate)} has to print as {percent_text(plate)}"
-    :too_light(plate) => "{percent_text(plate)} measured under 5%: write percentages, as in 50 68"
+    :no_curve(:measured_twice(plate)) => "{Percent(plate)}% has two different measurements"
+    :no_curve(:falls(plate)) => "{Percent(plate)}% prints lighter than a smaller dot does"
+    :no_curve(:moves_an_end(plate)) => "{Percent(plate)}% has to print as {Percent(plate)}%"
+    :too_light(plate) => "{Percent(plate)}% measured under 5%: write percentages, as in 50 68"
   }
 }
-
-fn percent_text(share: Coverage) -> Text { "{F64(share) / F64(one_percent)}%" }

@@ -35,19 +35,3 @@ test "a shadow is cut down even if the curve gives it a full dot" {
   expect dots_for(unlimited, [9997, 9999], losing_press) == [solid, solid]
   expect dots_for(mesh, [9997, 9999, solid], losing_press) == [8500, 8500, solid]
 }
-
-fn hundredths_in(text: Str) -> Int? { Percent.read(text)?.hundredths }
-
-test hundredths_in {
-  "0"      => 0
-  "0.01"   => 1
-  "6"      => 600
-  "7.25"   => 725
-  "07.5"   => 750
-  "100.00" => 10_000
-}
-
-test "a limit is a plain number with at most two decimals" {
-  text = each("", "5.125", "5.120", "5.", ".5", "+5", "-0", "1e1", "5%", "5,5", " 5", "nan")
-  expect Percent.read(text) is none
-}

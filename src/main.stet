@@ -4,7 +4,7 @@ import io
 import system
 import ./curve_file
 import ./dot_gain { Curve }
-import ./dot_limits { DotLimits, MaxDot, MinDot, no_max, no_min }
+import ./dot_limits { DotLimits, MaxDot, MinDot, unlimited }
 import ./film { Film }
 import ./inks { Fraction, Ink }
 import ./inputs { Inputs }
@@ -22,20 +22,20 @@ import ./tints
 // Separates a PPM image into cyan, magenta, yellow and black halftone plates. It saves
 // cyan.svg, magenta.svg, yellow.svg, black.svg and preview.ppm.
 data Options {
-  image: cli.File,                 // a PPM image, P3 or P6
-  out: cli.File,                   // the folder to save in
-  ruling: PerInch = 45,            // lines of dots per inch
-  dpi: PerInch = 300,              // the image's pixels per inch, which sets the printed size
-  cyan_angle: Degrees = 15,        // the cyan screen's angle, counterclockwise
-  magenta_angle: Degrees = 75,     // the magenta screen's
-  yellow_angle: Degrees = 0,       // the yellow screen's
-  black_angle: Degrees = 45,       // the black screen's
+  image: cli.File,  // a PPM image, P3 or P6
+  out: cli.File,  // the folder to save in
+  ruling: PerInch = 45,  // lines of dots per inch
+  dpi: PerInch = 300,  // the image's pixels per inch, which sets the printed size
+  cyan_angle: Degrees = 15,  // the cyan screen's angle, counterclockwise
+  magenta_angle: Degrees = 75,  // the magenta screen's
+  yellow_angle: Degrees = 0,  // the yellow screen's
+  black_angle: Degrees = 45,  // the black screen's
   gray_replacement: Fraction = 1,  // the share of a color's gray to print in black, from 0 to 1
-  dot_gain: cli.File?,             // the press's curve: lines of percent on plate and on paper
-  min_dot: MinDot = no_min,        // the smallest dot on a plate, from 0 to 50
-  max_dot: MaxDot = no_max,        // the largest dot short of a solid, from 50 to 100
-  marks: Bool,                     // add targets, trim marks, a strip of tints and a label
-  sheet: Sheet?,                   // center each film on a sheet of this size in inches, like 13x19
+  dot_gain: cli.File?,  // the press's curve: lines of percent on plate and on paper
+  min_dot: MinDot = unlimited.min,  // the smallest dot on a plate, from 0 to 50
+  max_dot: MaxDot = unlimited.max,  // the largest dot short of a solid, from 50 to 100
+  marks: Bool,  // add targets, trim marks, a strip of tints and a label
+  sheet: Sheet?,  // center each film on a sheet of this size in inches, like 13x19
 }
 
 Options is cli.Cli {
@@ -163,8 +163,8 @@ fn run(options: Options) {
         each.job.dpi == options.dpi
           and each.job.ruling == options.ruling
           and each.job.gray_replacement == options.gray_replacement
-          and each.job.dot_limits.min == options.min_dot.hundredths
-          and each.job.dot_limits.max == options.max_dot.hundredths
+          and each.job.dot_limits.min == options.min_dot
+          and each.job.dot_limits.max == options.max_dot
       }
   }
 
@@ -200,7 +200,7 @@ fn run(options: Options) {
     } else {
       Curve.without_gain()
     },
-    dot_limits: DotLimits { min: options.min_dot.hundredths, max: options.max_dot.hundredths },
+    dot_limits: DotLimits { min: options.min_dot, max: options.max_dot },
   }
 
   refuse_if_too_large(job)
