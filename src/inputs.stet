@@ -1,33 +1,80 @@
-// Reads the files that a job is made from, and remembers which they were.
+// Reads the image and the curve, and keeps a job from being saved over either of them.
+//
+// That rule is checked twice. `check_before_saving` goes by the paths, before the folder is made or
+// opened, so a slip in the command is refused like any other, with 2. But a run may then wait for
+// its turn, and meanwhile anything can be moved. So `check_in_turn` looks in the folder that's
+// about to be changed. What it finds is no fault of the command, so the run gives up with 1.
 import cli
 import io
+import ./curve_file
+import ./dot_gain { Curve }
+import ./failure { Failure }
+import ./file_names
+import ./ppm { Image }
 
-// Each file is kept open, so that it's known wherever it's moved.
-pub type Inputs { opened: List<(cli.File, io.File)> }
+// `kept_open` lets a file be known wherever it's moved. It's none for a pipe, which has nothing
+// left to lose, and which could swallow the next job's image if it stayed open.
+type Input { given: cli.File, kept_open: io.File? }
 
-pub fn Inputs.new() -> Inputs { Inputs { opened: [] } }
+// The files that have been read so far.
+pub type Inputs { files: List<Input> }
 
-pub fn Inputs.read(edit self, input: cli.File) -> List<u8> {
-  file = io.open(input.path())
+pub fn Inputs.new() -> Inputs { Inputs { files: [] } }
+
+// ---- Reading
+
+pub fn Inputs.read_image(edit self, given: cli.File) -> Image {
+  bytes = @read(given) catch e { fail Failure.bad_input(e.unquoted()) }
+  ppm.decode(bytes) catch problem { fail Failure.bad_input("{given.text()}: {problem.message}") }
+}
+
+pub fn Inputs.read_curve(edit self, given: cli.File) -> Curve {
+  text = @read_text(given) catch e { fail Failure.bad_input(e.unquoted()) }
+  curve_file.parse(text) catch problem {
+    fail Failure.bad_input("{given.text()}: {problem.message()}")
+  }
+}
+
+fn Inputs.read(edit self, given: cli.File) -> List<u8> {
+  file = io.open(given.path())
   bytes = file.read_all()
-
-  // A pipe has nothing left to lose, and if it stayed open it could swallow the next job's image.
-  if file.stat().kind is :file { @opened.push((input, file)) }
+  @files.push(Input { given, kept_open: if file.stat().kind is :file { file } else { none } })
   bytes
 }
 
-pub fn Inputs.read_text(edit self, input: cli.File) -> Text {
-  @read(input).into_text() else fail io.error(input.path(), :not_utf8)
+fn Inputs.read_text(edit self, given: cli.File) -> Text {
+  @read(given).into_text() else fail io.error(given.path(), :not_utf8)
 }
 
-// Names the input that was read from this file, or whose path leads to it now.
-pub fn Inputs.name_of(self, other: io.Stat) -> Text? {
-  for (input, file) in @opened {
-    if file.stat().is_same_file(other)
-        or (io.stat(input.path()) is some(now) and now.is_same_file(other)) {
-      return input.text()
+// ---- Never saving over an input
+
+pub fn Inputs.check_before_saving(self, folder: Path) {
+  claim never uses files except [files.read]
+
+  for input in @files {
+    if leads_to_an_output(input.given, folder) { fail Failure.bad_input(input.would_be_replaced()) }
+  }
+}
+
+pub fn Inputs.check_in_turn(self, folder: io.Folder) {
+  for name in file_names.all() {
+    saved = folder.stat(name) else continue
+    for input in @files {
+      if input.is_file(saved) { fail Failure.not_saved(input.would_be_replaced()) }
     }
   }
-
-  none
 }
+
+// Whether this path and one of the five in the folder lead to the same file.
+fn leads_to_an_output(given: cli.File, folder: Path) -> Bool {
+  file_names.all().any(name => io.is_same_file("{folder}/{name}", given.path()))
+}
+
+// Whether it was read from this file, or its path leads there now.
+fn Input.is_file(self, other: io.Stat) -> Bool {
+  some(file) = @kept_open else return false
+  file.stat().is_same_file(other)
+    or (io.stat(@given.path()) is some(now) and now.is_same_file(other))
+}
+
+fn Input.would_be_replaced(self) -> Text { "{@given.text()}: saving in --out would replace it" }

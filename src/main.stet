@@ -2,9 +2,9 @@
 import cli
 import io
 import system
-import ./curve_file
 import ./dot_gain { Curve }
 import ./dot_limits { DotLimits, MaxDot, MinDot, unlimited }
+import ./failure { Failure }
 import ./film { Film }
 import ./inks { Fraction, Ink }
 import ./inputs { Inputs }
@@ -13,7 +13,6 @@ import ./job_size { max_area, max_side }
 import ./output
 import ./per_inch { PerInch }
 import ./plate { Plate }
-import ./ppm { Image }
 import ./preview { Canvas }
 import ./screen { Degrees }
 import ./sheet { Sheet }
@@ -63,21 +62,6 @@ fn Options.angle(self, ink: Ink) -> Degrees {
   }
 }
 
-// Each case holds the message for the user.
-type Failure = bad_input(Text) | not_saved(Text) | not_printed(Text)
-
-fn read_image(file: cli.File, edit inputs: Inputs) -> Image {
-  bytes = inputs.read(file) catch e { fail Failure.bad_input(e.unquoted()) }
-  ppm.decode(bytes) catch problem { fail Failure.bad_input("{file.text()}: {problem.message}") }
-}
-
-fn read_curve(file: cli.File, edit inputs: Inputs) -> Curve {
-  text = inputs.read_text(file) catch e { fail Failure.bad_input(e.unquoted()) }
-  curve_file.parse(text) catch problem {
-    fail Failure.bad_input("{file.text()}: {problem.message()}")
-  }
-}
-
 fn refuse_if_too_large(job: Job) {
   spec size = job_size.measure(job)
   claim if fails { size.may_be_refused() } else { size.may_be_made() }
@@ -121,23 +105,13 @@ fn lay_out_film(job: Job, options: Options) -> Film? {
   }
 }
 
-fn would_replace_message(input: Str) -> Text { "{input}: saving in --out would replace it" }
-
-fn refuse_to_replace(input: cli.File, folder: Path) {
-  is_output = output.would_replace(folder, input.path()) catch e {
-    fail Failure.not_saved(e.unquoted())
-  }
-
-  if is_output { fail Failure.bad_input(would_replace_message(input.text())) }
-}
-
 fn run(options: Options) {
   // Nothing is saved until every input has been read, and is known not to be an output.
   claim before output.save(_, _, _, _, _) {
-    read_image(options.image) returned _
-      and refuse_to_replace(options.image, _) returned _
+    Inputs.read_image(_, options.image) returned _
+      and inputs.leads_to_an_output(options.image, _) returned false
       and if options.dot_gain is some(file) {
-        read_curve(file) returned _ and refuse_to_replace(file, _) returned _
+        Inputs.read_curve(_, file) returned _ and inputs.leads_to_an_output(file, _) returned false
       }
   }
 
@@ -147,11 +121,11 @@ fn run(options: Options) {
 
   // Only these checks stop a job, so there's no other limit on its size.
   claim if fails and output.save never called {
-    read_image failed
-      or read_curve failed
+    Inputs.read_image failed
+      or Inputs.read_curve failed
       or refuse_if_too_large failed
       or lay_out_film failed
-      or refuse_to_replace failed
+      or Inputs.check_before_saving failed
   }
 
   // What's saved is a plate for each ink, made as the options say.
@@ -171,9 +145,9 @@ fn run(options: Options) {
   // Each is made from the image that was read, and from the curve if there is one.
   claim before output.save(_, plates, _, _, _) {
     every each in plates {
-      (any read_image(_, _) returned image { identical(each.job.image, image) })
+      (any Inputs.read_image(_, _) returned image { identical(each.job.image, image) })
         and if options.dot_gain is not none {
-          any read_curve(_, _) returned curve { each.job.curve == curve }
+          any Inputs.read_curve(_, _) returned curve { each.job.curve == curve }
         } else {
           each.job.curve == Curve.without_gain()
         }
@@ -191,12 +165,12 @@ fn run(options: Options) {
 
   var inputs = Inputs.new()
   job = Job {
-    image: read_image(options.image, edit inputs),
+    image: inputs.read_image(options.image),
     dpi: options.dpi,
     ruling: options.ruling,
     gray_replacement: options.gray_replacement,
     curve: if options.dot_gain is some(file) {
-      read_curve(file, edit inputs)
+      inputs.read_curve(file)
     } else {
       Curve.without_gain()
     },
@@ -209,17 +183,8 @@ fn run(options: Options) {
   plates = Ink.all.map(ink => Plate.new(job, ink, options.angle(ink)))
 
   folder = options.out.path()
-  refuse_to_replace(options.image, folder)
-  if options.dot_gain is some(file) { refuse_to_replace(file, folder) }
-  output.save(folder, plates, film, canvas, inputs) catch e {
-    fail Failure.not_saved(match e {
-      io.Error(problem) => problem.unquoted()
-      output.Conflict(:folder_moved) =>
-        "{options.out.text()}: it was moved before this job's turn came"
-      output.Conflict(:would_replace(input)) => would_replace_message(input)
-    })
-  }
-
+  inputs.check_before_saving(folder)
+  output.save(folder, plates, film, canvas, inputs)
   if film is some(saved) { print_sizes(saved) }
 }
 
@@ -258,10 +223,11 @@ fn main() -> u8 {
   claim if result == 0 { output.save returned _ or report_usage called }
 
   options = cli.read<Options>("halftone", prints_help: false) catch e { return report_usage(e) }
-  run(options) catch failure {
-    return match failure {
-      :bad_input(message) => report(2, message)
-      :not_saved(message) | :not_printed(message) => report(1, message)
+  run(options) catch e {
+    return match e {
+      Failure(:bad_input(message)) => report(2, message)
+      Failure(:not_saved(message) | :not_printed(message)) => report(1, message)
+      io.Error(problem) => report(1, problem.unquoted())  // The folder is at fault, and no input.
     }
   }
 

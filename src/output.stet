@@ -1,29 +1,13 @@
 // Saves a job's plates and its preview in a folder.
 import io
+import ./failure { Failure }
+import ./file_names { plate_name, preview_name }
 import ./film { Film }
-import ./inks { Ink }
 import ./inputs { Inputs }
 import ./job_size
 import ./plate { Plate }
 import ./preview { Canvas }
 import ./svg
-
-// What a run may find when its turn comes. It then changes nothing.
-pub type Conflict = folder_moved | would_replace(input: Text)
-
-const preview_name = "preview.ppm"
-
-fn plate_name(ink: Ink) -> Text { "{ink.name}.svg" }
-
-fn file_names() -> List<Text> { Ink.all.map(plate_name) + [preview_name] }
-
-fn path_in(folder: Path, name: Str) -> Path { "{folder}/{name}" }
-
-pub fn would_replace(folder: Path, file: Path) -> Bool {
-  claim never uses files except [files.read]
-
-  file_names().any(name => io.is_same_file(path_in(folder, name), file))
-}
 
 // A missing plate gets noticed, but one that's left from another job could go to press. So runs
 // take turns, and all of the last job's files are removed before any of this one's is saved.
@@ -45,14 +29,14 @@ pub fn save(path: Path, plates: [Plate], film: Film?, canvas: Canvas, inputs: In
   ]
 
   // The inputs are looked for in that same folder, once no other run can change it.
-  claim before fail_if_holds_input(checked, _) { io.Folder.lock(checked) returned _ }
+  claim before Inputs.check_in_turn(_, checked) { io.Folder.lock(checked) returned _ }
   claim before io.Folder.remove(changed, _, _) {
-    io.Folder.lock(changed) returned _ and fail_if_holds_input(changed, inputs) returned _
+    io.Folder.lock(changed) returned _ and Inputs.check_in_turn(inputs, changed) returned _
   }
 
   claim before io.Folder.save_with(changed, _, _, _, _) {
     io.Folder.lock(changed) returned _
-      and every name in file_names() { io.Folder.remove(changed, name, true) returned _ }
+      and every name in file_names.all() { io.Folder.remove(changed, name, true) returned _ }
   }
 
   claim if succeeds {
@@ -66,7 +50,7 @@ pub fn save(path: Path, plates: [Plate], film: Film?, canvas: Canvas, inputs: In
   // The films register, since they're all drawn on the same one.
   claim before svg.write(_, drawn_on, _) { identical(drawn_on, film) }
 
-  // So `file_names` can't leave out a file that a job saves.
+  // So `file_names.all` can't leave out a file that a job saves.
   claim before io.Folder.save_with(changed, saved, _, _, _) {
     io.Folder.remove(changed, saved, true) returned _
   }
@@ -75,10 +59,12 @@ pub fn save(path: Path, plates: [Plate], film: Film?, canvas: Canvas, inputs: In
   _lock = folder.lock()
 
   // A folder that was set aside while this run waited has a job that someone means to keep.
-  if not leads_to(path, folder) { fail Conflict.folder_moved }
+  if not leads_to(path, folder) {
+    fail Failure.not_saved("{path}: it was moved before this job's turn came")
+  }
 
-  fail_if_holds_input(folder, inputs)
-  for name in file_names() { folder.remove(name) }
+  inputs.check_in_turn(folder)
+  for name in file_names.all() { folder.remove(name) }
 
   for i, plate in plates {
     invariant every done in 0..i {
@@ -93,13 +79,4 @@ pub fn save(path: Path, plates: [Plate], film: Film?, canvas: Canvas, inputs: In
 
 fn leads_to(path: Path, folder: io.Folder) -> Bool {
   io.stat(path) is some(now) and folder.stat() is some(opened) and now.is_same_file(opened)
-}
-
-// `would_replace` only looked at paths, which may lead to other files by now.
-fn fail_if_holds_input(folder: io.Folder, inputs: Inputs) {
-  for name in file_names() {
-    if folder.stat(name) is some(file) and inputs.name_of(file) is some(input) {
-      fail Conflict.would_replace(input)
-    }
-  }
 }
