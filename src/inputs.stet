@@ -21,14 +21,24 @@ pub type Inputs { files: List<Input> }
 
 pub fn Inputs.new() -> Inputs { Inputs { files: [] } }
 
+pub spec fn Inputs.has(self, given: cli.File) -> Bool {
+  any input in @files { identical(input.given, given) }
+}
+
 // ---- Reading
 
 pub fn Inputs.read_image(edit self, given: cli.File) -> Image {
+  claim if succeeds { @has(given) }
+
   bytes = @read(given) catch e { fail Failure.bad_input(e.unquoted()) }
   ppm.decode(bytes) catch problem { fail Failure.bad_input("{given.text()}: {problem.message}") }
 }
 
 pub fn Inputs.read_curve(edit self, given: cli.File) -> Curve {
+  claim if succeeds {
+    @has(given) and every earlier in old @files { @has(earlier.given) }
+  }
+
   text = @read_text(given) catch e { fail Failure.bad_input(e.unquoted()) }
   curve_file.parse(text) catch problem {
     fail Failure.bad_input("{given.text()}: {problem.message()}")
@@ -50,6 +60,9 @@ fn Inputs.read_text(edit self, given: cli.File) -> Text {
 
 pub fn Inputs.check_before_saving(self, folder: Path) {
   claim never uses files except [files.read]
+  claim if succeeds {
+    every input in @files { leads_to_an_output(input.given, folder) returned false }
+  }
 
   for input in @files {
     if leads_to_an_output(input.given, folder) { fail Failure.bad_input(input.would_be_replaced()) }
@@ -57,6 +70,8 @@ pub fn Inputs.check_before_saving(self, folder: Path) {
 }
 
 pub fn Inputs.check_in_turn(self, folder: io.Folder) {
+  claim never fails Failure.bad_input(_)
+
   for name in file_names.all() {
     saved = folder.stat(name) else continue
     for input in @files {

@@ -14,6 +14,9 @@ import ./svg
 pub fn save(path: Path, plates: [Plate], film: Film?, canvas: Canvas, inputs: Inputs) {
   proved require every plate in plates { job_size.measure(plate.job).may_be_made() }
 
+  // It's too late to refuse a job, since the folder may have been made.
+  claim never fails Failure.bad_input(_)
+
   // The path may lead somewhere else at any moment, so all changes go through one open folder.
   claim io.Folder.open_or_create.calls.size <= 1
   claim before io.Folder.lock(locked, _, _) {
