@@ -75,7 +75,7 @@ pub fn Inputs.check_in_turn(self, folder: io.Folder) {
   for name in file_names.all() {
     saved = folder.stat(name) else continue
     for input in @files {
-      if input.is_file(saved) { fail Failure.not_saved(input.would_be_replaced()) }
+      if input.is_same_file(saved) { fail Failure.not_saved(input.would_be_replaced()) }
     }
   }
 }
@@ -86,7 +86,7 @@ fn leads_to_an_output(given: cli.File, folder: Path) -> Bool {
 }
 
 // Whether it was read from this file, or its path leads there now.
-fn Input.is_file(self, other: io.Stat) -> Bool {
+fn Input.is_same_file(self, other: io.Stat) -> Bool {
   some(file) = @kept_open else return false
   file.stat().is_same_file(other)
     or (io.stat(@given.path()) is some(now) and now.is_same_file(other))

@@ -91,7 +91,8 @@ fn main() -> u8 {
     return match e {
       Failure(:bad_input(message)) => report(2, message)
       Failure(:not_saved(message) | :not_printed(message)) => report(1, message)
-      io.Error(problem) => report(1, problem.unquoted())  // The folder is at fault, and no input.
+      // This is a failure to save, since an input that can't be read is bad input.
+      io.Error(problem) => report(1, problem.unquoted())
     }
   }
 
