@@ -61,8 +61,8 @@
   has no dot.
 - An ink value and its compensated dot are each rounded to 0.01% before the limits apply. An ink that
   doesn't round to 100% is cut to `--max-dot` even if the curve gives it a 100% dot.
-- A trim mark's line is centered on the edge that it continues, and a target's ring is 0.25 inches
-  across, to the middle of its line.
+- A trim mark's line is centered on the edge that it continues, and a ring's 0.25 is measured to the
+  middle of its line.
 - Each square of a strip has a screen of its own, so rows don't line up from one square to the next.
   At a very coarse ruling a square holds too few dots to show its tint, and it's drawn all the same.
 - A label gives the angle as it was typed, so 400 isn't turned into 40. A half rounds away from zero,

@@ -1,32 +1,30 @@
 # Halftone Screen Separator
 
-Separates a PPM image into cyan, magenta, yellow and black halftone plates, for screen printing or a
-risograph. Each plate has round dots on a grid at its own angle, sized to allow for the press's dot
-gain.
+This command turns a color image into the four halftone plates that a screen printer or a risograph
+studio needs, one each for cyan, magenta, yellow and black. Each plate has round dots on a grid at its
+own angle, so that the inks don't form moiré patterns. The dots are sized to allow for dot gain, which
+is how far a press spreads them.
 
-## Running it
+The main rules about inks, dots, sizes and the output folder are [proved](#whats-proved) for every
+input. Reading the inputs and writing the files are [only tested](#whats-only-tested).
 
-Build it with `stet build`. This makes a 3 by 2 inch card of six colors:
+## Making your first plates
 
-    printf 'P3 3 2 255  230 60 40  250 200 60  60 160 90  40 90 200  130 80 50  128 128 128' > card.ppm
-    printf '25 38\n50 68\n75 88\n' > press.txt
-    tmp/main card.ppm --out tmp/card --dpi 1 --ruling 20 --dot-gain press.txt
+Run these from the project's top. They build the program, write a 3 by 2 pixel image and a press's
+curve, and separate the image as a 3 by 2 inch card of six colors, at 20 lines of dots per inch.
 
-The folder gets `cyan.svg`, `magenta.svg`, `yellow.svg` and `black.svg`, which are film positives
-(black dots on clear film) at the printed size. It also gets `preview.ppm`, which shows the four
-inks overprinted, with the dots spread as the press would spread them.
+    stet build
+    printf 'P3 3 2 255  230 60 40  250 200 60  60 160 90  40 90 200  130 80 50  128 128 128' > tmp/card.ppm
+    printf '25 38\n50 68\n75 88\n' > tmp/press.txt
+    tmp/main tmp/card.ppm --out tmp/card --dpi 1 --ruling 20 --dot-gain tmp/press.txt
 
-Dark colors such as navy print lighter than the image, because the black dots overlap the other inks
-that they replace. A lower `--gray-replacement` darkens navy, but blacks and browns get lighter before
-they get darker. The preview's average colors are about these:
+The last command prints nothing, and saves five files in tmp/card. `cyan.svg`, `magenta.svg`,
+`yellow.svg` and `black.svg` are the plates, as black dots on clear film at the printed size.
+`preview.ppm` shows the four inks overprinted, with the dots spread as the press would spread them.
 
-| Image | 1 | 0.8 | 0.5 | 0 |
-|-|-|-|-|-|
-| Navy 0,0,128 | 71,60,110 | 65,53,107 | 49,38,96 | 1,1,66 |
-| Black 0,0,0 | 36,32,33 | 65,58,58 | 71,58,55 | 1,1,0 |
-| Brown 60,30,10 | 89,76,67 | 102,82,69 | 103,72,55 | 58,23,6 |
+## Options
 
-Any value under 1, to four decimals, also takes the solid black off black type.
+Only the image and `--out` are required.
 
 | Option | Default | What it sets |
 |-|-|-|
@@ -41,10 +39,38 @@ Any value under 1, to four decimals, also takes the solid black off black type.
 | `--marks` | off | Adds targets, trim marks, a strip of tints and a label to each film |
 | `--sheet` | none | Centers each film on a sheet of this size in inches, like `13x19` |
 
-The image may be plain (P3) or raw (P6), with up to 16 bits a sample. Each dot is sized from just the
-one pixel at its cell's center, so **thin lines and dithered or already screened areas can vanish or
-fill in,** with no warning. Blur such an image to about a cell's width first. In pixels that's the dpi
-divided by the ruling, or 6 at 300 dpi and 50 lines.
+## Images
+
+The image is a PPM, either plain (P3) or raw (P6), with up to 16 bits a sample.
+
+### Thin lines and dithered images
+
+Each cell of a plate's grid has one dot, which is sized from just the pixel at the cell's center. So
+**thin lines and dithered or already screened areas can vanish or fill in,** with no warning. Blur such
+an image to about a cell's width first. In pixels that's the dpi divided by the ruling, or 6 at 300 dpi
+and 50 lines.
+
+### Dark colors
+
+**Dark colors such as navy print lighter than the image,** because the black dots overlap the other
+inks that they replace. A lower `--gray-replacement` darkens navy, but blacks and browns get lighter
+before they get darker. At four values of that option, the preview's average colors are about these:
+
+| Image | 1 | 0.8 | 0.5 | 0 |
+|-|-|-|-|-|
+| Navy 0,0,128 | 71,60,110 | 65,53,107 | 49,38,96 | 1,1,66 |
+| Black 0,0,0 | 36,32,33 | 65,58,58 | 71,58,55 | 1,1,0 |
+| Brown 60,30,10 | 89,76,67 | 102,82,69 | 103,72,55 | 58,23,6 |
+
+Any value under 1, to four decimals, also takes the solid black off black type.
+
+### Size limits
+
+A job is refused as too large if either side is over 10,000 cells, or the two multiplied are over
+25,000,000. A side's length in cells is its pixels, times the ruling, divided by the dpi, unrounded
+and whatever the angles. A job right at a limit is made, and so is 48 by 72 inches at 85 lines.
+
+## Dot-gain curves
 
 Each line of the curve's file has a patch's percent coverage on the plate, and then what it measured
 on paper: `50 68` means that a 50% dot prints as 68%. A comma may separate the two, and `#` starts a
@@ -54,27 +80,14 @@ Write both columns in percent. A curve is refused if a patch of 25% or more meas
 usually means that it's in fractions or densities. Not every curve in the wrong units can be spotted:
 `10 0.19` with `20 0.33` is accepted, and prints far too dark.
 
-A job is refused as too large if either side is over 10,000 cells, or the two multiplied are over
-25,000,000. A side's length in cells is its pixels, times the ruling, divided by the dpi, unrounded
-and whatever the angles. A job right at a limit is made, and so is 48 by 72 inches at 85 lines.
-
-A run is refused if one of the five files is its image or its curve.
-
-It exits with 2 for a bad option or input, and with 1 if it couldn't save or print. If a job is saved
-but its sizes can't be printed, as with standard output on a full disk or a closed pipe, it keeps the
-five files, says so on standard error and exits with 1.
-
-Runs in one folder take turns, and each keeps to that folder. If the folder is moved, or `--out` comes
-to lead somewhere else, a run that has begun saving **still saves all five files in that same folder,**
-and exits with 0. A run that's still waiting its turn changes nothing, and exits with 1. So does one
-that finds, when its turn comes, that its image or its curve has become one of the five files.
+To measure your own press, see [Making a curve from the strip](#making-a-curve-from-the-strip).
 
 ## Dot limits
 
 The smallest dots can wash out of a stencil, and the largest can run together. These two options keep
 all four inks to the sizes that a mesh can hold:
 
-    tmp/main card.ppm --out tmp/card --dpi 1 --ruling 20 --min-dot 6 --max-dot 85
+    tmp/main tmp/card.ppm --out tmp/card --dpi 1 --ruling 20 --min-dot 6 --max-dot 85
 
 Each is a dot's percent coverage on the plate, as a plain number with at most two decimals. A dot
 that's under half of `--min-dot` is left out, and any other that's under it is raised to it. A dot
@@ -93,15 +106,15 @@ which sizes the mesh holds.
 
 ## Marks and sheets
 
-The two options work alone or together. Neither changes the image or the preview.
+`--marks` adds what you need to line up, trim and measure a print, and `--sheet` sets the film's size.
+They work alone or together, and neither changes the image or the preview.
 
-    tmp/main card.ppm --out tmp/card --dpi 1 --ruling 20 --marks
-    film 6x4 in, image 3x2 in
+    tmp/main tmp/card.ppm --out tmp/card --dpi 1 --ruling 20 --marks
+    tmp/main tmp/card.ppm --out tmp/card --dpi 1 --ruling 20 --marks --sheet 8.5x11
 
-    tmp/main card.ppm --out tmp/card --dpi 1 --ruling 20 --marks --sheet 8.5x11
-    film 8.5x11 in, image 3x2 in
-
-That line is printed once the job is saved. Its sizes are rounded up to 0.001, and the films aren't.
+With either option, a run prints its sizes once the job is saved. The first of these prints
+`film 6x4 in, image 3x2 in`, and the second `film 8.5x11 in, image 3x2 in`. Those sizes are rounded up
+to 0.001, and the films aren't.
 
 `--marks` adds an inch on every side, and widens the film to 6 inches if it's narrower. It needs a
 `--ruling` of 300 or less. Every film gets these, even if its plate has no dots:
@@ -112,6 +125,9 @@ That line is printed once the job is saved. Its sizes are rounded up to 0.001, a
 | A registration target, 0.4 across | 0.55 to its center | At the middle of each side |
 | A label, like `cyan 45 lpi 22.5 deg` | 0.35 to 0.5 | Between the strip and the image |
 | A strip of eight tints | 0.55 to 0.8 | Cyan above left, magenta above right, yellow below left, black below right |
+
+A target is a cross in a ring that's 0.25 across, and every line is 0.015 wide. A strip and its label
+run from 0.5 to 2.5 inches to one side of the film's center.
 
 `--sheet 13x19` makes each film 13 inches wide and 19 tall, with the image and any marks in the
 center. Each side is a plain number from 1 to 200, with at most three decimals. Nothing is scaled or
@@ -139,7 +155,25 @@ ruling and angle and are never compensated, so any job's strip will do, with or 
 
 4. Pass that file as `--dot-gain` from then on.
 
+## The output folder
+
+A job replaces the five files of the folder's last job, and leaves any others alone. A run is refused
+if one of those five is its image or its curve.
+
+Runs in one folder take turns, and each keeps to that folder. If the folder is moved, or `--out` comes
+to lead somewhere else, a run that has begun saving **still saves all five files in that same folder,**
+and exits with 0. A run that's still waiting its turn changes nothing, and exits with 1. So does one
+that finds, when its turn comes, that its image or its curve has become one of the five files.
+
+## Exit codes
+
+A run exits with 0 once its job is saved, with 2 if it's refused for a bad option or input, and with 1
+if it couldn't save or print. If a job is saved but its sizes can't be printed, as with standard output
+on a full disk or a closed pipe, it keeps the five files, says so on standard error and exits with 1.
+
 ## What's proved
+
+`stet prove` shows that these hold for every input.
 
 **Inks and dot gain**
 
@@ -211,30 +245,42 @@ don't say that a run ends, or that it has enough memory or disk.
 
 ## What's checked as it runs
 
-- The proofs about screens need the direction of a screen's rows to have a length of 1, and to be
-  within about 45 degrees of level. It comes from a sine and a cosine, so it's checked as each screen
-  is made.
+The proofs about screens need the direction of a screen's rows to have a length of 1, and to be within
+about 45 degrees of level. It comes from a sine and a cosine, so it's checked as each screen is made.
 
 ## What's only tested
 
-- That the rows run at the angle that was asked for, from a cell on the middle pixel.
-- The default options, and that the default angles are 30 degrees apart, or 15 for yellow.
-- That a dot's area matches its coverage, and that each step up in coverage gives a larger dot.
-- That each plate goes in the file that's named for its ink.
-- Writing the dots as circles. A script compares every circle of seven jobs with a separate model.
-  One is an 18 by 24 inch poster with the default options.
-- Writing the films: that the image is centered, with the same dots, and cut at its edge; that the
-  marks are where they should be, and register; and that each square is filled to its edges with
-  dots that are neither compensated nor limited. A script measures jobs of many sizes against a
-  separate model.
-- The label's words, the sizes that are printed, and that a label fits its place. That last supposes
-  an ordinary monospace font, which the program that opens the SVG supplies.
-- That a run exits with 1, and keeps its job, if it can't print.
-- Reading options, images and curves, that good ones are accepted, the straight lines between
-  measurements, the preview's scale, and drawing the preview.
-- That an input is never saved over, even if folders or links are moved, and that the folder's other
-  files are left alone.
-- That a folder's five files are never from two jobs, after a kill, a power cut, a failing disk or
-  two runs at once.
-- That a run keeps to its open folder when folders or links are moved, and gives up if that happens
-  before its turn.
+Tests check these on examples, and no proof covers them.
+
+**Reading**
+
+- Good options, images and curves are accepted and read correctly, and bad ones are refused.
+- The defaults are the ones under "Options". The default angles are 30 degrees apart, or 15 for yellow.
+- A curve is straight between its measurements.
+
+**Plates**
+
+- A screen's rows run at the angle that was asked for, and it has a cell on the image's middle pixel.
+- A dot's area matches its coverage, and each step up in coverage gives a larger dot.
+- Each plate goes in the file that's named for its ink.
+- Each dot is written as a circle of the right size in the right place. A script compares every circle
+  of seven jobs with a separate model. One is an 18 by 24 inch poster with the default options.
+
+**Films and the preview**
+
+- The image is centered on its film, keeps the same dots, and is cut at its edge. The marks are where
+  they should be, and register. Each square is filled to its edges with dots that are neither
+  compensated nor limited. A script measures jobs of many sizes against a separate model.
+- A label has the right words, and fits its place. That supposes an ordinary monospace font, which the
+  program that opens the SVG supplies.
+- The sizes that are printed are right. A run that can't print them keeps its job, and exits with 1.
+- The preview has the right scale, and shows the plates overprinted.
+
+**The folder**
+
+- An input is never saved over, even if folders or links are moved, and the folder's other files are
+  left alone.
+- A folder's five files are never from two jobs, even after a kill, a power cut, a failing disk or two
+  runs at once.
+- A run keeps to its open folder when folders or links are moved, and gives up if that happens before
+  its turn.
