@@ -4,7 +4,7 @@ import ./coverage { Coverage, Percent, one_percent, solid }
 import ./dot_gain { Curve }
 import ./inks { Fraction }
 
-// These ranges are the owner's. They meet at 50%, so the limits can't cross.
+// README.md gives these ranges, under "Options". They meet at 50%, so the limits can't cross.
 pub type MinDot = Percent where 0 <= it <= 50 * one_percent, "has to be from 0 to 50"
 pub type MaxDot = Percent where 50 * one_percent <= it <= solid, "has to be from 50 to 100"
 

@@ -5,7 +5,7 @@ import ./per_inch { PerInch, WholePerInch, whole }
 import ./ppm { Side }
 import ./screen
 
-// These limits are in cells, and are the owner's. They allow 48 by 72 inches at 85 lines per inch.
+// These limits are in cells. README.md gives them, under "Size limits".
 pub const max_side = 10_000
 pub const max_area = 25_000_000
 

@@ -12,7 +12,7 @@ import ./screen { Degrees, Pitch, Point, Screen }
 // The squares' tints, from left to right.
 pub const coverages: [Coverage; 8] = [500, 1000, 2500, 5000, 7500, 9000, 9500, 10_000]
 
-// This limit is the owner's.
+// README.md gives this limit, under "Marks and sheets".
 pub const max_ruling = 300.0
 
 // The length of a cell's side, in mils.
