@@ -284,3 +284,23 @@ Tests check these on examples, and no proof covers them.
   runs at once.
 - A run keeps to its open folder when folders or links are moved, and gives up if that happens before
   its turn.
+
+## Finding your way in the code
+
+Each module in src/ imports only those that come before it in this table.
+
+| Modules | What they do |
+|-|-|
+| `plain_number`, `per_inch`, `sheet`, `inks`, `coverage`, `ppm` | They define numbers, colors and images, and read them. |
+| `dot_gain`, `curve_file`, `dot_limits`, `dot_size` | They turn an ink value into a dot's size. |
+| `screen`, `job`, `job_size`, `plate` | They lay a grid over the image, and put a dot in each cell. |
+| `film`, `marks`, `tints`, `label` | They lay out a film and its marks. |
+| `dots_svg`, `marks_svg`, `svg`, `preview` | They draw the five files. |
+| `failure`, `file_names`, `options`, `inputs`, `prepare`, `output`, `main` | They run the command. |
+
+In the code, the *image* is the area that the picture prints on, and the *film* is the whole of what a
+plate is drawn on. A *band* is some rows of the image, and a *strip* is the eight tints.
+
+A module's tests are beside it, and the tests of the whole command are in src/command/, with a file for
+each subject. The scripts in test/ run the built program, and slow/largest.sh makes the largest jobs.
+`stet test --scripts` runs all but that last one. NOTES.md has the rules that a change has to keep.
