@@ -11,9 +11,8 @@
    there, held to `--min-dot` and `--max-dot`. A dot that's within those limits keeps its size.
    Whatever the curve and the limits, bare paper stays bare and a solid stays solid.
 6. Asking for more ink never gives a smaller dot, whatever the curve and the limits.
-7. The marks and the image are independent. No mark, and no dot of a strip, is compensated or limited.
-   With `--marks` or `--sheet`, every dot of the image keeps its size and its place in it, and is cut
-   at its edge.
+7. The curve and the dot limits apply to the image alone, and never to a mark or a strip. On any film,
+   every dot of the image keeps its size and its place in it, and is cut at its edge.
 8. The image and every mark lie whole on the film, or the job is refused. No mark touches the image.
 9. The four films register: they're the same size, with the image, targets and trim marks in exactly
    the same places.

@@ -5,8 +5,8 @@ studio needs, one each for cyan, magenta, yellow and black. Each plate has round
 own angle, so that the inks don't form moiré patterns. The dots are sized to allow for dot gain, which
 is how far a press spreads them.
 
-The main rules about inks, dots, sizes and the output folder are [proved](#whats-proved) for every
-input. Reading the inputs and writing the files are [only tested](#whats-only-tested).
+The rules for how much ink a pixel gets, where each dot goes and which jobs fit are
+[proved](#whats-proved). Reading the inputs and writing the files are [only tested](#whats-only-tested).
 
 ## Making your first plates
 
@@ -45,7 +45,7 @@ The image is a PPM, either plain (P3) or raw (P6), with up to 16 bits a sample.
 
 ### Thin lines and dithered images
 
-Each cell of a plate's grid has one dot, which is sized from just the pixel at the cell's center. So
+A plate's grid is made of square cells, and a cell's dot is sized from just the pixel at its center. So
 **thin lines and dithered or already screened areas can vanish or fill in,** with no warning. Blur such
 an image to about a cell's width first. In pixels that's the dpi divided by the ruling, or 6 at 300 dpi
 and 50 lines.
